@@ -19,6 +19,16 @@ pub type Terrain = clear | steel | ladder | pit | lever | obstacle
 pub type Move = crawl | climb | leap | pull | blocked(Reason)
 pub type Reason = no_finger | needs_magnet | needs_spring | needs_grip | no_landing | obstacle
 
+pub fn Hand.at(self, socket: Socket) -> Kind? {
+  match socket {
+    :north => @north
+    :west => @west
+    :east => @east
+    :south => @south
+    :thumb => @thumb
+  }
+}
+
 // The finger that pulls the hand in this direction. The thumb isn't a leg.
 pub fn Hand.leg(self, direction: Direction) -> Kind? {
   match direction {

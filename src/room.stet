@@ -1,0 +1,71 @@
+// A room of the factory, as it's drawn in a plan. Nothing in here changes during a game.
+import ./fingers { Finger }
+import ./grid { Spot }
+import ./hand { Kind }
+
+pub type Tile = wall | floor | grating | pit | steel | ladder | exit
+
+pub data Room {
+  name: Text = "",
+  // One row of squares to a line, in the symbols of `tile_for`.
+  plan: List<Text>,
+  // How many fitted fingers it takes to leave.
+  fingers_needed: Size = 1,
+}
+
+// The hand enters at @. The letters m, s and t are loose fingers.
+table tile_for(symbol: u8) -> Tile? {
+  '#'                             => :wall
+  '.' or '@' or 'm' or 's' or 't' => :floor
+  ':'                             => :grating
+  'O'                             => :pit
+  'M'                             => :steel
+  'H'                             => :ladder
+  'X'                             => :exit
+  else                            => none
+}
+
+table finger_for(symbol: u8) -> Kind? {
+  'm'  => :magnetic
+  's'  => :springy
+  't'  => :stiff
+  else => none
+}
+
+// Everything outside the plan is wall.
+pub fn Room.tile(self, x: Int, y: Int) -> Tile {
+  row = @plan.get(y) else return :wall
+  symbol = row.get(x) else return :wall
+  tile_for(symbol) else panic("a plan has only known symbols")
+}
+
+// `number` is this room's position in the factory.
+pub fn Room.entrance(self, number: Size) -> Spot {
+  for y, row in @plan {
+    if row.find('@') is some(x) { return Spot { room: number, x, y } }
+  }
+
+  panic("a plan has an entrance")
+}
+
+pub fn Room.loose_fingers(self, number: Size) -> List<Finger> {
+  var found = List<Finger>()
+  for y, row in @plan {
+    for x, symbol in row.bytes {
+      if finger_for(symbol) is some(kind) {
+        found.push(Finger { kind, place: :ground(Spot { room: number, x, y }) })
+      }
+    }
+  }
+
+  found
+}
+
+test "a plan gives the tiles, the entrance and the fingers" {
+  room = Room { plan: ["M:s", "X@"] }
+  expect room.tile(0, 0) == :steel and room.tile(2, 0) == :floor
+  expect room.tile(2, 1) == :wall and room.tile(-1, 0) == :wall and room.tile(0, 2) == :wall
+  expect room.entrance(4) == Spot { room: 4, x: 1, y: 1 }
+  expect room.loose_fingers(4)
+    == [Finger { kind: :springy, place: :ground(Spot { room: 4, x: 2, y: 0 }) }]
+}

@@ -1,0 +1,93 @@
+// The factory at one moment, and the rules by which it changes.
+import ./fingers { Finger, Fingers, are_same_fingers }
+import ./grid { Direction, Spot }
+import ./hand { Hand, Move, Socket, Terrain }
+import ./room { Room, Tile }
+
+pub type World {
+  // A copy of the world shares its rooms, which keeps undo cheap.
+  pub readonly rooms: Frozen<List<Room>>,
+  pub readonly fingers: Fingers,
+  // Where the hand is.
+  pub readonly spot: Spot,
+  pub readonly is_home: Bool = false,
+}
+  // The arm only ever has a whole hand.
+  claim if @is_home {
+    every socket: Socket { @fingers.at(:socket(socket)) is not none }
+  }
+
+  // Nothing that happens in the factory loses a finger, adds one or changes its kind.
+  claim every method { are_same_fingers((old self).fingers.list, @fingers.list) }
+
+// The hand starts in the first room, and its arm is at the last room's exit.
+pub fn World.new(take rooms: List<Room>, hand: Hand) -> World {
+  require rooms.size > 0
+
+  var list = List<Finger>()
+  for socket in Socket.all {
+    if hand.at(socket) is some(kind) { list.push(Finger { kind, place: :socket(socket) }) }
+  }
+
+  for number, room in rooms { list.extend(room.loose_fingers(number)) }
+  fingers = Fingers.new(list) catch _ { panic("each socket and square was listed once") }
+  spot = rooms[0].entrance(0)
+  World { rooms: Frozen.of(rooms), fingers, spot }
+}
+
+pub fn World.room(self) -> read Room { @rooms[@spot.room] }
+
+pub fn World.is_in_last_room(self) -> Bool { @spot.room == @rooms.size - 1 }
+
+pub fn World.tile(self, spot: Spot) -> Tile { @rooms[spot.room].tile(spot.x, spot.y) }
+
+fn World.terrain(self, spot: Spot) -> Terrain {
+  match @tile(spot) {
+    :floor | :grating | :exit => :clear
+    :steel => :steel
+    :ladder => :ladder
+    :pit => :pit
+    :wall => :obstacle
+  }
+}
+
+// What `step` would do in this direction.
+pub fn World.move(self, direction: Direction) -> Move {
+  ahead = @spot.next(direction)
+  @fingers.hand().move(direction, @terrain(ahead), @terrain(ahead.next(direction)))
+}
+
+pub fn World.can_move(self) -> Bool { Direction.all.any(direction => @move(direction).travels()) }
+
+// A move that's blocked isn't a step, and changes nothing.
+pub fn World.step(edit self, direction: Direction) -> Move {
+  claim result == (old self).move(direction)
+  claim if result is :blocked(_) { identical(self, old self) }
+
+  move = @move(direction)
+  ahead = @spot.next(direction)
+  match move {
+    :crawl | :climb => @spot = ahead
+    :leap => @spot = ahead.next(direction)
+    :pull => {}
+    :blocked(_) => return move
+  }
+
+  @leave_if_able()
+  move
+}
+
+pub fn World.fingers_needed(self) -> Size {
+  if @is_in_last_room() { Socket.all.size } else { @room().fingers_needed }
+}
+
+fn World.leave_if_able(edit self) {
+  if @tile(@spot) != :exit or @fingers.fitted_count() < @fingers_needed() { return }
+
+  if @is_in_last_room() {
+    @is_home = true
+  } else {
+    next = @spot.room + 1
+    @spot = @rooms[next].entrance(next)
+  }
+}
