@@ -1,8 +1,15 @@
 // The factory at one moment, and the rules by which it changes.
-import ./fingers { Finger, Fingers, are_same_fingers }
+import ./fingers { Finger, Fingers, Place, are_same_fingers }
 import ./grid { Direction, Spot }
-import ./hand { Hand, Move, Socket, Terrain }
+import ./hand { Hand, Kind, Move, Socket, Terrain }
 import ./room { Room, Tile }
+
+// The places that the hand can reach: its sockets, and the square that it's on.
+pub type Slot = socket(Socket) | floor
+
+// An exchange of whatever two slots hold.
+pub data Swap { first: Slot, second: Slot }
+pub type Refusal = unsteady | no_change
 
 pub type World {
   // A copy of the world shares its rooms, which keeps undo cheap.
@@ -90,4 +97,32 @@ fn World.leave_if_able(edit self) {
     next = @spot.room + 1
     @spot = @rooms[next].entrance(next)
   }
+}
+
+pub fn World.place(self, slot: Slot) -> Place {
+  match slot {
+    :socket(socket) => :socket(socket)
+    :floor => :ground(@spot)
+  }
+}
+
+pub fn World.finger_in(self, slot: Slot) -> Kind? { @fingers.at(@place(slot)) }
+
+// Anywhere else, the hand needs its fingers to hold on.
+pub fn World.is_steady(self) -> Bool { not @is_home and @tile(@spot) is :floor }
+
+pub fn World.refusal(self, swap: Swap) -> Refusal? {
+  if not @is_steady() { return :unsteady }
+  if @finger_in(swap.first) == @finger_in(swap.second) { return :no_change }
+  none
+}
+
+// A swap takes no time, so nothing else moves.
+pub fn World.swap(edit self, swap: Swap) {
+  claim fails == ((old self).refusal(swap) is not none)
+  claim if fails { identical(self, old self) }
+  claim identical(self, World { ..old self, fingers: @fingers })
+
+  if @refusal(swap) is some(reason) { fail reason }
+  @fingers.exchange(@place(swap.first), @place(swap.second))
 }

@@ -42,3 +42,26 @@ test "the arm takes five fingers, and not four" {
   _ = short.step(:east)
   expect whole.is_home and not short.is_home
 }
+
+test "a finger that's put down stays there, and can be fetched" {
+  var world = one_room(["@."], Hand { east: :stiff, west: :springy, thumb: :magnetic })
+  world.swap(Swap { first: :socket(:thumb), second: :floor })
+  _ = world.step(:east)
+  expect world.fingers.at(:ground(at(0, 0))) == :magnetic and world.finger_in(:floor) is none
+
+  _ = world.step(:west)
+  world.swap(Swap { first: :floor, second: :socket(:north) })
+  expect world.fingers.hand() == Hand { east: :stiff, west: :springy, north: :magnetic }
+}
+
+test "fingers can't be changed while the hand is holding on" {
+  var world = one_room([each("@:", "@M", "@H", "@X")], Hand { east: :magnetic, thumb: :stiff })
+  _ = world.step(:east)
+  expect world.swap(Swap { first: :socket(:east), second: :socket(:west) }) fails :unsteady
+}
+
+test "a swap of like for like is refused" {
+  var world = one_room(["@."], Hand { east: :stiff, west: :stiff })
+  expect world.swap(Swap { first: :socket(:east), second: :socket(:west) }) fails :no_change
+  expect world.swap(Swap { first: :socket(:north), second: :floor }) fails :no_change
+}

@@ -1,0 +1,38 @@
+import ./hand { Hand }
+import ./helpers { one_room }
+import ./world { Slot }
+
+const from_east = Slot.socket(:east)
+
+test "a safe swap needs no warning" {
+  var game = Game.new(one_room([".@."], Hand { east: :stiff }))
+  game.swap(Swap { first: from_east, second: :socket(:west) })
+  expect game.risky_swap is none and game.world.fingers.hand() == Hand { west: :stiff }
+}
+
+test "a swap that would strand the hand waits for a yes" {
+  // The finger would be on the floor, in the thumb, or facing a wall, steel or a pit.
+  second = each(Slot.floor, :socket(:thumb), :socket(:north), :socket(:west), :socket(:south))
+  swap = Swap { first: from_east, second }
+  var game = Game.new(one_room(["M@.", "#O#", "#.#"], Hand { east: :stiff }))
+  game.swap(swap)
+  expect game.risky_swap == swap and game.world.fingers.hand() == Hand { east: :stiff }
+
+  game.confirm_swap()
+  expect game.risky_swap is none and game.world.finger_in(second) == :stiff
+  expect not game.world.can_move()
+}
+
+test "giving up the thumb is risky when a ladder is the only way" {
+  var game = Game.new(one_room(["@H"], Hand { east: :springy, thumb: :stiff }))
+  game.swap(Swap { first: :socket(:thumb), second: :floor })
+  expect game.risky_swap is not none
+}
+
+test "a warning lapses at a no, or at a step" {
+  var game = Game.new(one_room(["@.."], Hand { east: :stiff }))
+  game.swap(Swap { first: from_east, second: :floor })
+  if each(true, false) { game.cancel_swap() } else { _ = game.step(:east) }
+  game.confirm_swap()
+  expect game.world.fingers.hand() == Hand { east: :stiff }
+}
