@@ -7,6 +7,8 @@ pub type Tile = wall | floor | grating | pit | steel | ladder | exit
 
 pub data Room {
   name: Text = "",
+  // What the player is told on arriving.
+  story: Text = "",
   // One row of squares to a line, in the symbols of `tile_for`.
   plan: List<Text>,
   // How many fitted fingers it takes to leave.

@@ -1,0 +1,129 @@
+// Draws the room that the hand is in. Every thing has its own shape as well as its own color, so
+// the board can be read on a terminal with no colors.
+import extra/tui { Color, Frame, Run, Style }
+import ./grid { Spot }
+import ./hand { Hand, Kind }
+import ./world { World }
+
+// The largest room, in squares.
+pub const room_columns = 13
+pub const room_rows = 8
+
+// A square is 4 by 2 characters, which looks about square.
+const square_width = 4
+const square_height = 2
+pub const width = room_columns * square_width
+pub const height = room_rows * square_height
+
+pub const palm_color = Color.numbered(223)
+const floor_color = Color.numbered(238)
+const shadow_color = Color.numbered(234)
+
+pub table color_of(kind: Kind) -> Color {
+  :magnetic => :numbered(203)
+  :springy  => :numbered(119)
+  :stiff    => :numbered(75)
+}
+
+data Sprite { top: Text, bottom: Text, style: Style }
+
+fn sprite(top: Str, bottom: Str, color: Color, background: Color = shadow_color) -> Sprite {
+  Sprite { top, bottom, style: Style { color, background } }
+}
+
+pub fn draw(edit frame: Frame, world: World) {
+  for y in 0..room_rows {
+    for x in 0..room_columns {
+      draw_square(edit frame, world, Spot { room: world.spot.room, x, y })
+    }
+  }
+}
+
+fn draw_square(edit frame: Frame, world: World, spot: Spot) {
+  column = spot.x * square_width
+  row = spot.y * square_height
+  ground = ground_sprite(world, spot)
+  background = ground.style.background
+  if spot == world.spot {
+    draw_hand(edit frame, column, row, world.fingers.hand(), background)
+  } else if world.fingers.at(:ground(spot)) is some(kind) {
+    draw_sprite(edit frame, column, row, finger_sprite(kind, background))
+  } else {
+    draw_sprite(edit frame, column, row, ground)
+  }
+}
+
+fn draw_sprite(edit frame: Frame, column: Int, row: Int, shown: Sprite) {
+  frame.put(column, row, shown.top, shown.style)
+  frame.put(column, row + 1, shown.bottom, shown.style)
+}
+
+// Ground that needs a certain finger has that finger's color.
+fn ground_sprite(world: World, spot: Spot) -> Sprite {
+  match world.tile(spot) {
+    :wall => {
+      // A wall shows its shaded face where it ends.
+      face = if world.tile(spot.next(:south)) == :wall { "████" } else { "▀▀▀▀" }
+      sprite("████", face, :numbered(60), :numbered(235))
+    }
+    :floor => sprite("    ", "   .", :numbered(242), floor_color)
+    :grating => sprite("┼┼┼┼", "┼┼┼┼", :numbered(239))
+    :pit => sprite("▛▀▀▜", "▙▄▄▟", :numbered(65), :numbered(16))
+    :steel => sprite("o══o", "o══o", color_of(:magnetic), :numbered(52))
+    :ladder => sprite("╟──╢", "╟──╢", color_of(:stiff), :numbered(17))
+    :exit => {
+      title = if world.is_in_last_room() { "ARM!" } else { "EXIT" }
+      sprite(title, " ×{world.fingers_needed()} ", :numbered(16), :numbered(222))
+    }
+  }
+}
+
+fn finger_sprite(kind: Kind, background: Color) -> Sprite {
+  (picture, name) = match kind {
+    :magnetic => ("o━━C", "mag ")
+    :springy => ("oWW━", "spr ")
+    :stiff => ("o━━━", "stf ")
+  }
+
+  Sprite {
+    top: picture,
+    bottom: name,
+    style: Style { color: color_of(kind), background, bold: true },
+  }
+}
+
+// The palm is in the middle, with each finger on its own side and the thumb at the top right. A
+// half block shows two of those parts, one in its color and one in its background.
+fn draw_hand(edit frame: Frame, column: Int, row: Int, hand: Hand, ground: Color) {
+  paint = Paint { ground }
+  top = [
+    paint.finger("▄", hand.west),
+    paint.palm("▄▄", hand.north),
+    if hand.east is none {
+      paint.finger("▀", hand.thumb)
+    } else {
+      paint.finger("▄", hand.east, hand.thumb)
+    },
+  ]
+  bottom = [
+    paint.finger("▀", hand.west),
+    paint.palm("▀▀", hand.south),
+    paint.finger("▀", hand.east),
+  ]
+  frame.put_row(column, row, top)
+  frame.put_row(column, row + 1, bottom)
+}
+
+// The ground shows through wherever a socket is empty.
+data Paint { ground: Color }
+
+fn Paint.color(self, finger: Kind?) -> Color { finger.map(kind => color_of(kind)) else @ground }
+
+fn Paint.palm(self, blocks: Str, behind: Kind?) -> Run {
+  Run { text: blocks, style: Style { color: palm_color, background: @color(behind) } }
+}
+
+fn Paint.finger(self, block: Str, finger: Kind?, behind: Kind? = none) -> Run {
+  style = Style { color: @color(finger), background: @color(behind) }
+  Run { text: if finger is none { " " } else { block }, style }
+}
