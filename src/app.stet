@@ -26,6 +26,11 @@ pub fn App.step(edit self, direction: Direction) {
   if @game.step(direction) is :blocked(reason) { @notice = words.blocked(direction, reason) }
 }
 
+pub fn App.wait(edit self) {
+  @cancel()
+  @game.wait()
+}
+
 // The second slot that's picked is swapped with the first. Picking one twice lets it go.
 pub fn App.pick(edit self, slot: Slot) {
   earlier = @picked

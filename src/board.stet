@@ -1,7 +1,7 @@
 // Draws the room that the hand is in. Every thing has its own shape as well as its own color, so
 // the board can be read on a terminal with no colors.
 import extra/tui { Color, Frame, Run, Style }
-import ./grid { Spot }
+import ./grid { Direction, Spot }
 import ./hand { Hand, Kind }
 import ./world { World }
 
@@ -71,11 +71,25 @@ fn ground_sprite(world: World, spot: Spot) -> Sprite {
     :pit => sprite("▛▀▀▜", "▙▄▄▟", :numbered(65), :numbered(16))
     :steel => sprite("o══o", "o══o", color_of(:magnetic), :numbered(52))
     :ladder => sprite("╟──╢", "╟──╢", color_of(:stiff), :numbered(17))
+    :belt(built) => {
+      arrows = belt_arrows(world.running(built))
+      sprite(arrows, arrows, :numbered(178), :numbered(58))
+    }
+    :tunnel(built) =>
+      sprite("████", belt_arrows(world.running(built)), :numbered(136), :numbered(58))
+    :lever => sprite(if world.is_reversed { "o\\  " } else { "  /o" }, "▐██▌", color_of(:stiff))
     :exit => {
       title = if world.is_in_last_room() { "ARM!" } else { "EXIT" }
       sprite(title, " ×{world.fingers_needed()} ", :numbered(16), :numbered(222))
     }
   }
+}
+
+table belt_arrows(direction: Direction) -> Str {
+  :north => " ▲▲ "
+  :west  => " ◄◄ "
+  :east  => " ►► "
+  :south => " ▼▼ "
 }
 
 fn finger_sprite(kind: Kind, background: Color) -> Sprite {

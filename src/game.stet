@@ -17,6 +17,11 @@ pub fn Game.step(edit self, direction: Direction) -> Move {
   @world.step(direction)
 }
 
+pub fn Game.wait(edit self) {
+  @risky_swap = none
+  @world.wait()
+}
+
 // Makes the swap at once if it's safe, and otherwise leaves it in `risky_swap`.
 pub fn Game.swap(edit self, swap: Swap) {
   // A swap that goes through by itself leaves the hand a way to go.

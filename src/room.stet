@@ -1,9 +1,19 @@
 // A room of the factory, as it's drawn in a plan. Nothing in here changes during a game.
 import ./fingers { Finger }
-import ./grid { Spot }
+import ./grid { Direction, Spot }
 import ./hand { Kind }
 
-pub type Tile = wall | floor | grating | pit | steel | ladder | exit
+pub type Tile =
+  | wall
+  | floor
+  | grating
+  | pit
+  | steel
+  | ladder
+  | belt(Direction)
+  | tunnel(Direction)  // a belt under a guard that's too low for the hand
+  | lever              // reverses the room's belts
+  | exit
 
 pub data Room {
   name: Text = "",
@@ -11,6 +21,8 @@ pub data Room {
   story: Text = "",
   // One row of squares to a line, in the symbols of `tile_for`.
   plan: List<Text>,
+  // Fingers that start on a belt, where the plan has no room for a letter: a kind, an x and a y.
+  riders: List<(Kind, Int, Int)> = [],
   // How many fitted fingers it takes to leave.
   fingers_needed: Size = 1,
 }
@@ -23,6 +35,13 @@ table tile_for(symbol: u8) -> Tile? {
   'O'                             => :pit
   'M'                             => :steel
   'H'                             => :ladder
+  '^'                             => :belt(:north)
+  '<'                             => :belt(:west)
+  '>'                             => :belt(:east)
+  'v'                             => :belt(:south)
+  '('                             => :tunnel(:west)
+  ')'                             => :tunnel(:east)
+  'L'                             => :lever
   'X'                             => :exit
   else                            => none
 }
@@ -51,7 +70,8 @@ pub fn Room.entrance(self, number: Size) -> Spot {
 }
 
 pub fn Room.loose_fingers(self, number: Size) -> List<Finger> {
-  var found = List<Finger>()
+  var found =
+    @riders.map(((kind, x, y)) => Finger { kind, place: :ground(Spot { room: number, x, y }) })
   for y, row in @plan {
     for x, symbol in row.bytes {
       if finger_for(symbol) is some(kind) {

@@ -49,7 +49,7 @@ fn play_screen(edit app: App) {
   ui.column(height: :fill, padding: (1, 0), () => {
     message(app)
     ui.spacer()
-    ui.label("arrows move   w a s d e f  pick two to swap", style: muted)
+    ui.label("arrows move   space wait   w a s d e f  pick two to swap", style: muted)
     ui.label("q quit", style: muted)
   })
 
@@ -66,6 +66,7 @@ fn play_keys(edit app: App) {
     if ui.is_pressed(:char(label.key)) { app.pick(label.slot) }
   }
 
+  if ui.is_pressed(:char(' ')) { app.wait() }
   if ui.is_pressed(:escape) { app.cancel() }
   if ui.is_pressed(:char('q')) { ui.quit() }
 }

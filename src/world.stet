@@ -1,6 +1,8 @@
 // The factory at one moment, and the rules by which it changes.
+part machines
+
 import ./fingers { Finger, Fingers, Place, are_same_fingers }
-import ./grid { Direction, Spot }
+import ./grid { Direction, Spot, opposite }
 import ./hand { Hand, Kind, Move, Socket, Terrain }
 import ./room { Room, Tile }
 
@@ -17,6 +19,8 @@ pub type World {
   pub readonly fingers: Fingers,
   // Where the hand is.
   pub readonly spot: Spot,
+  // Whether a lever has turned this room's belts around.
+  pub readonly is_reversed: Bool = false,
   pub readonly is_home: Bool = false,
 }
   // The arm only ever has a whole hand.
@@ -37,7 +41,7 @@ pub fn World.new(take rooms: List<Room>, hand: Hand) -> World {
   }
 
   for number, room in rooms { list.extend(room.loose_fingers(number)) }
-  fingers = Fingers.new(list) catch _ { panic("each socket and square was listed once") }
+  fingers = Fingers.new(list) catch _ { panic("a room starts with one finger to a square at most") }
   spot = rooms[0].entrance(0)
   World { rooms: Frozen.of(rooms), fingers, spot }
 }
@@ -50,11 +54,12 @@ pub fn World.tile(self, spot: Spot) -> Tile { @rooms[spot.room].tile(spot.x, spo
 
 fn World.terrain(self, spot: Spot) -> Terrain {
   match @tile(spot) {
-    :floor | :grating | :exit => :clear
+    :floor | :grating | :belt(_) | :exit => :clear
     :steel => :steel
     :ladder => :ladder
     :pit => :pit
-    :wall => :obstacle
+    :lever => :lever
+    :wall | :tunnel(_) => :obstacle
   }
 }
 
@@ -76,12 +81,18 @@ pub fn World.step(edit self, direction: Direction) -> Move {
   match move {
     :crawl | :climb => @spot = ahead
     :leap => @spot = ahead.next(direction)
-    :pull => {}
+    :pull => @is_reversed = not @is_reversed
     :blocked(_) => return move
   }
 
-  @leave_if_able()
+  @wait()
   move
+}
+
+// Lets the machines make the one move that follows each step.
+pub fn World.wait(edit self) {
+  @run_belts()
+  @leave_if_able()
 }
 
 pub fn World.fingers_needed(self) -> Size {
@@ -96,6 +107,7 @@ fn World.leave_if_able(edit self) {
   } else {
     next = @spot.room + 1
     @spot = @rooms[next].entrance(next)
+    @is_reversed = false
   }
 }
 
