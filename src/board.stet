@@ -46,6 +46,8 @@ fn draw_square(edit frame: Frame, world: World, spot: Spot) {
   background = ground.style.background
   if spot == world.spot {
     draw_hand(edit frame, column, row, world.fingers.hand(), background)
+  } else if world.sweeper_at(spot) is some(sweeper) {
+    draw_sprite(edit frame, column, row, sweeper_sprite(sweeper.heading, background))
   } else if world.fingers.at(:ground(spot)) is some(kind) {
     draw_sprite(edit frame, column, row, finger_sprite(kind, background))
   } else {
@@ -90,6 +92,18 @@ table belt_arrows(direction: Direction) -> Str {
   :west  => " ◄◄ "
   :east  => " ►► "
   :south => " ▼▼ "
+}
+
+// The brush is at the front.
+fn sweeper_sprite(heading: Direction, background: Color) -> Sprite {
+  (top, bottom) = match heading {
+    :north => ("▒▒▒▒", "█▲▲█")
+    :west => ("▒◄██", "▒◄██")
+    :east => ("██►▒", "██►▒")
+    :south => ("█▼▼█", "▒▒▒▒")
+  }
+
+  sprite(top, bottom, :numbered(208), background)
 }
 
 fn finger_sprite(kind: Kind, background: Color) -> Sprite {

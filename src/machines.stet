@@ -16,7 +16,9 @@ fn World.downstream(self, spot: Spot) -> Spot? {
 
 // A machine never leaves a finger where the hand couldn't pick it up, except on another belt.
 fn World.has_room_for_finger(self, spot: Spot) -> Bool {
-  @tile(spot) is :floor | :belt(_) | :tunnel(_) and @fingers.at(:ground(spot)) is none
+  @tile(spot) is :floor | :belt(_) | :tunnel(_)
+    and @fingers.at(:ground(spot)) is none
+    and @sweeper_at(spot) is none
 }
 
 fn World.run_belts(edit self) {
@@ -39,4 +41,30 @@ fn World.loose_spots(self) -> List<Spot> {
   @fingers.list.filter_map(finger => {
     if finger.place is :ground(spot) and spot.room == @spot.room { spot } else { none }
   })
+}
+
+pub fn World.sweeper_at(self, spot: Spot) -> Sweeper? {
+  @sweepers.first_where(sweeper => sweeper.spot == spot)
+}
+
+// A sweeper drives straight on, and shoves what's in its way. If it can't, it turns around.
+fn World.run_sweeper(edit self, index: Size) {
+  heading = @sweepers[index].heading
+  ahead = @sweepers[index].spot.next(heading)
+  beyond = ahead.next(heading)
+  if not @can_sweep(ahead, beyond) {
+    @sweepers[index].heading = opposite(heading)
+    return
+  }
+
+  if @spot == ahead { @spot = beyond }
+  if @fingers.at(:ground(ahead)) is not none { @fingers.exchange(:ground(ahead), :ground(beyond)) }
+  @sweepers[index].spot = ahead
+}
+
+fn World.can_sweep(self, ahead: Spot, beyond: Spot) -> Bool {
+  @tile(ahead) is :floor | :grating
+    and @sweeper_at(ahead) is none
+    and (@spot != ahead or @terrain(beyond) == :clear)
+    and (@fingers.at(:ground(ahead)) is none or @has_room_for_finger(beyond))
 }

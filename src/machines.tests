@@ -78,3 +78,60 @@ test "a lever and a step affect only their own room" {
   _ = world.step(:east)
   expect not world.is_reversed and world.loose_spots() == [Spot { room: 1, x: 2, y: 0 }]
 }
+
+fn with_sweeper(take plan: List<Text>, x: Int) -> World {
+  World.new([Room { plan, sweepers: [(:east, x, 0)] }], whole_hand)
+}
+
+test "a sweeper patrols floor and grating, and takes a step to turn" {
+  var world = with_sweeper([each(".:.#", ".:.>", ".:.O", ".:.X"), "@"], 0), path = List<Int>()
+  for _ in 0..7 {
+    world.wait()
+    path.push(world.sweepers[0].spot.x)
+  }
+
+  expect path == [1, 2, 2, 1, 0, 0, 1]
+}
+
+test "a sweeper shoves the hand until it can go no further" {
+  var world = with_sweeper([each(".@:#", ".@:O", ".@:M")], 0)
+  world.wait()
+  expect world.spot == at(2, 0) and world.sweepers == [Sweeper { spot: at(1, 0), heading: :east }]
+  world.wait()
+  expect world.spot == at(2, 0) and world.sweepers == [Sweeper { spot: at(1, 0), heading: :west }]
+  expect world.fingers.hand() == whole_hand
+}
+
+test "a sweeper pushes a loose finger onto a belt" {
+  var world = with_sweeper([".m).", "@"], 0)
+  world.wait()
+  expect world.loose_spots() == [at(2, 0)]
+  world.wait()
+  expect world.loose_spots() == [at(3, 0)]
+}
+
+test "a sweeper doesn't push one finger onto another" {
+  var world = with_sweeper([".ms.", "@"], 0)
+  world.wait()
+  expect world.loose_spots() == [at(1, 0), at(2, 0)] and world.sweepers[0].heading == :west
+}
+
+test "the hand and the finger under it are shoved together or not at all" {
+  (plan, x) = each((".@.", 2), (".@:", 1))
+  var world = with_sweeper([plan], 0)
+  world.swap(Swap { first: :socket(:thumb), second: :floor })
+  world.wait()
+  expect world.spot == at(x, 0) and world.loose_spots() == [at(x, 0)]
+}
+
+test "the hand can't crawl into a sweeper, or leap onto one" {
+  expect with_sweeper(["@."], 1).move(:east) == :blocked(:obstacle)
+  expect with_sweeper([".O@"], 0).move(:west) == :blocked(:no_landing)
+}
+
+test "two sweepers that meet turn around" {
+  room = Room { plan: ["..", "@"], sweepers: [(:east, 0, 0), (:west, 1, 0)] }
+  var world = World.new([room], whole_hand)
+  world.wait()
+  expect world.sweepers.map(sweeper => sweeper.heading) == [Direction.west, Direction.east]
+}

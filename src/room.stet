@@ -15,6 +15,8 @@ pub type Tile =
   | lever              // reverses the room's belts
   | exit
 
+pub data Sweeper { spot: Spot, heading: Direction }
+
 pub data Room {
   name: Text = "",
   // What the player is told on arriving.
@@ -23,6 +25,8 @@ pub data Room {
   plan: List<Text>,
   // Fingers that start on a belt, where the plan has no room for a letter: a kind, an x and a y.
   riders: List<(Kind, Int, Int)> = [],
+  // Each sweeper's first heading, x and y.
+  sweepers: List<(Direction, Int, Int)> = [],
   // How many fitted fingers it takes to leave.
   fingers_needed: Size = 1,
 }
@@ -81,6 +85,10 @@ pub fn Room.loose_fingers(self, number: Size) -> List<Finger> {
   }
 
   found
+}
+
+pub fn Room.parked_sweepers(self, number: Size) -> List<Sweeper> {
+  @sweepers.map(((heading, x, y)) => Sweeper { spot: Spot { room: number, x, y }, heading })
 }
 
 test "a plan gives the tiles, the entrance and the fingers" {

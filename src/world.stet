@@ -4,7 +4,7 @@ part machines
 import ./fingers { Finger, Fingers, Place, are_same_fingers }
 import ./grid { Direction, Spot, opposite }
 import ./hand { Hand, Kind, Move, Socket, Terrain }
-import ./room { Room, Tile }
+import ./room { Room, Sweeper, Tile }
 
 // The places that the hand can reach: its sockets, and the square that it's on.
 pub type Slot = socket(Socket) | floor
@@ -19,6 +19,8 @@ pub type World {
   pub readonly fingers: Fingers,
   // Where the hand is.
   pub readonly spot: Spot,
+  // The sweepers in the hand's room.
+  pub readonly sweepers: List<Sweeper>,
   // Whether a lever has turned this room's belts around.
   pub readonly is_reversed: Bool = false,
   pub readonly is_home: Bool = false,
@@ -43,7 +45,8 @@ pub fn World.new(take rooms: List<Room>, hand: Hand) -> World {
   for number, room in rooms { list.extend(room.loose_fingers(number)) }
   fingers = Fingers.new(list) catch _ { panic("a room starts with one finger to a square at most") }
   spot = rooms[0].entrance(0)
-  World { rooms: Frozen.of(rooms), fingers, spot }
+  sweepers = rooms[0].parked_sweepers(0)
+  World { rooms: Frozen.of(rooms), fingers, spot, sweepers }
 }
 
 pub fn World.room(self) -> read Room { @rooms[@spot.room] }
@@ -53,6 +56,8 @@ pub fn World.is_in_last_room(self) -> Bool { @spot.room == @rooms.size - 1 }
 pub fn World.tile(self, spot: Spot) -> Tile { @rooms[spot.room].tile(spot.x, spot.y) }
 
 fn World.terrain(self, spot: Spot) -> Terrain {
+  if @sweeper_at(spot) is not none { return :obstacle }
+
   match @tile(spot) {
     :floor | :grating | :belt(_) | :exit => :clear
     :steel => :steel
@@ -92,6 +97,7 @@ pub fn World.step(edit self, direction: Direction) -> Move {
 // Lets the machines make the one move that follows each step.
 pub fn World.wait(edit self) {
   @run_belts()
+  for index in 0..@sweepers.size { @run_sweeper(index) }
   @leave_if_able()
 }
 
@@ -107,6 +113,7 @@ fn World.leave_if_able(edit self) {
   } else {
     next = @spot.room + 1
     @spot = @rooms[next].entrance(next)
+    @sweepers = @rooms[next].parked_sweepers(next)
     @is_reversed = false
   }
 }
