@@ -3,6 +3,7 @@
 import extra/tui { Color, Frame, Run, Style }
 import ./grid { Direction, Spot }
 import ./hand { Hand, Kind }
+import ./room { Circuit }
 import ./world { World }
 
 // The largest room, in squares.
@@ -80,11 +81,30 @@ fn ground_sprite(world: World, spot: Spot) -> Sprite {
     :tunnel(built) =>
       sprite("████", belt_arrows(world.running(built)), :numbered(136), :numbered(58))
     :lever => sprite(if world.is_reversed { "o\\  " } else { "  /o" }, "▐██▌", color_of(:stiff))
+    :switch(circuit) => switch_sprite(circuit)
+    :door(circuit) => door_sprite(circuit, world.is_door_open(spot, circuit))
     :exit => {
       title = if world.is_in_last_room() { "ARM!" } else { "EXIT" }
       sprite(title, " ×{world.fingers_needed()} ", :numbered(16), :numbered(222))
     }
   }
+}
+
+// A bright color and a dark one.
+table circuit_colors(circuit: Circuit) -> (Color, Color) {
+  :a => (:numbered(213), :numbered(53))
+  :b => (:numbered(87), :numbered(23))
+}
+
+fn switch_sprite(circuit: Circuit) -> Sprite {
+  (bright, dark) = circuit_colors(circuit)
+  sprite("╭{circuit.name.upper_ascii().repeat(2)}╮", "╰──╯", bright, dark)
+}
+
+fn door_sprite(circuit: Circuit, is_open: Bool) -> Sprite {
+  (bright, dark) = circuit_colors(circuit)
+  if is_open { return sprite("┌  ┐", "└  ┘", bright, dark) }
+  sprite("█{circuit.name.upper_ascii().repeat(2)}█", "████", bright, dark)
 }
 
 table belt_arrows(direction: Direction) -> Str {

@@ -14,10 +14,18 @@ pub data Hand {
 }
 
 // A square, as the hand finds it just now.
-pub type Terrain = clear | steel | ladder | pit | lever | obstacle
+pub type Terrain = clear | steel | ladder | pit | lever | shut_door | obstacle
 
 pub type Move = crawl | climb | leap | pull | blocked(Reason)
-pub type Reason = no_finger | needs_magnet | needs_spring | needs_grip | no_landing | obstacle
+
+pub type Reason =
+  | no_finger
+  | needs_magnet
+  | needs_spring
+  | needs_grip
+  | no_landing
+  | shut_door
+  | obstacle
 
 pub fn Hand.at(self, socket: Socket) -> Kind? {
   match socket {
@@ -65,6 +73,7 @@ pub fn Hand.move(self, direction: Direction, ahead: Terrain, beyond: Terrain) ->
     :lever => if @can_grip(direction) { :pull } else { :blocked(:needs_grip) }
     :pit if leg != :springy => :blocked(:needs_spring)
     :pit => if beyond == :clear { :leap } else { :blocked(:no_landing) }
+    :shut_door => :blocked(:shut_door)
     :obstacle => :blocked(:obstacle)
   }
 }

@@ -16,7 +16,7 @@ fn World.downstream(self, spot: Spot) -> Spot? {
 
 // A machine never leaves a finger where the hand couldn't pick it up, except on another belt.
 fn World.has_room_for_finger(self, spot: Spot) -> Bool {
-  @tile(spot) is :floor | :belt(_) | :tunnel(_)
+  @tile(spot) is :floor | :switch(_) | :belt(_) | :tunnel(_)
     and @fingers.at(:ground(spot)) is none
     and @sweeper_at(spot) is none
 }

@@ -3,6 +3,9 @@ import ./fingers { Finger }
 import ./grid { Direction, Spot }
 import ./hand { Kind }
 
+// A switch opens the doors of its own circuit, in its own room.
+pub type Circuit = a | b
+
 pub type Tile =
   | wall
   | floor
@@ -13,6 +16,8 @@ pub type Tile =
   | belt(Direction)
   | tunnel(Direction)  // a belt under a guard that's too low for the hand
   | lever              // reverses the room's belts
+  | switch(Circuit)
+  | door(Circuit)
   | exit
 
 pub data Sweeper { spot: Spot, heading: Direction }
@@ -46,6 +51,10 @@ table tile_for(symbol: u8) -> Tile? {
   '('                             => :tunnel(:west)
   ')'                             => :tunnel(:east)
   'L'                             => :lever
+  'a'                             => :switch(:a)
+  'b'                             => :switch(:b)
+  'A'                             => :door(:a)
+  'B'                             => :door(:b)
   'X'                             => :exit
   else                            => none
 }

@@ -11,13 +11,15 @@ pub fn blocked(direction: Direction, reason: Reason) -> Text {
     :needs_spring => "That's a pit. Only a springy finger in the {side} socket can leap it."
     :needs_grip => "That takes a grip: a stiff thumb, and a finger in the {side} socket."
     :no_landing => "There's no clear ground to land on behind that pit."
+    :shut_door => "That door is shut. It opens while something rests on the switch with its letter."
     :obstacle => "Something is in the way."
   }
 }
 
 pub table refusal(reason: Refusal) -> Str {
-  :unsteady  => "You need your fingers to hold on here. Swap them on solid floor."
-  :no_change => "That swap would change nothing."
+  :unsteady      => "You need your fingers to hold on here. Swap them on solid floor."
+  :weak_doorstop => "The door would crush that finger. Only a stiff one makes a doorstop."
+  :no_change     => "That swap would change nothing."
 }
 
 pub table move_name(move: Move) -> Str {
@@ -30,6 +32,7 @@ pub table move_name(move: Move) -> Str {
   :blocked(:needs_spring) => "needs a spring"
   :blocked(:needs_grip)   => "needs a grip"
   :blocked(:no_landing)   => "nowhere to land"
+  :blocked(:shut_door)    => "the door is shut"
   :blocked(:obstacle)     => "blocked"
 }
 

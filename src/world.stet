@@ -4,14 +4,14 @@ part machines
 import ./fingers { Finger, Fingers, Place, are_same_fingers }
 import ./grid { Direction, Spot, opposite }
 import ./hand { Hand, Kind, Move, Socket, Terrain }
-import ./room { Room, Sweeper, Tile }
+import ./room { Circuit, Room, Sweeper, Tile }
 
 // The places that the hand can reach: its sockets, and the square that it's on.
 pub type Slot = socket(Socket) | floor
 
 // An exchange of whatever two slots hold.
 pub data Swap { first: Slot, second: Slot }
-pub type Refusal = unsteady | no_change
+pub type Refusal = unsteady | no_change | weak_doorstop
 
 pub type World {
   // A copy of the world shares its rooms, which keeps undo cheap.
@@ -55,11 +55,24 @@ pub fn World.is_in_last_room(self) -> Bool { @spot.room == @rooms.size - 1 }
 
 pub fn World.tile(self, spot: Spot) -> Tile { @rooms[spot.room].tile(spot.x, spot.y) }
 
+// The hand or a loose finger is on this square.
+fn World.is_occupied(self, spot: Spot) -> Bool {
+  spot == @spot or @fingers.at(:ground(spot)) is not none
+}
+
+// A door is open while its switch is held, and can't close on something that's in the doorway.
+pub fn World.is_door_open(self, door: Spot, circuit: Circuit) -> Bool {
+  @is_occupied(door)
+    or @tile(@spot) == :switch(circuit)
+    or @loose_spots().any(spot => @tile(spot) == :switch(circuit))
+}
+
 fn World.terrain(self, spot: Spot) -> Terrain {
   if @sweeper_at(spot) is not none { return :obstacle }
 
   match @tile(spot) {
-    :floor | :grating | :belt(_) | :exit => :clear
+    :floor | :grating | :belt(_) | :switch(_) | :exit => :clear
+    :door(circuit) => if @is_door_open(spot, circuit) { :clear } else { :shut_door }
     :steel => :steel
     :ladder => :ladder
     :pit => :pit
@@ -128,11 +141,23 @@ pub fn World.place(self, slot: Slot) -> Place {
 pub fn World.finger_in(self, slot: Slot) -> Kind? { @fingers.at(@place(slot)) }
 
 // Anywhere else, the hand needs its fingers to hold on.
-pub fn World.is_steady(self) -> Bool { not @is_home and @tile(@spot) is :floor }
+pub fn World.is_steady(self) -> Bool {
+  not @is_home and @tile(@spot) is :floor | :switch(_) | :door(_)
+}
 
 pub fn World.refusal(self, swap: Swap) -> Refusal? {
   if not @is_steady() { return :unsteady }
   if @finger_in(swap.first) == @finger_in(swap.second) { return :no_change }
+  if @tile(@spot) is :door(_) and @put_down_by(swap) is some(kind) and kind != :stiff {
+    return :weak_doorstop
+  }
+
+  none
+}
+
+fn World.put_down_by(self, swap: Swap) -> Kind? {
+  if swap.first == :floor { return @finger_in(swap.second) }
+  if swap.second == :floor { return @finger_in(swap.first) }
   none
 }
 

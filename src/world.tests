@@ -65,3 +65,56 @@ test "a swap of like for like is refused" {
   expect world.swap(Swap { first: :socket(:east), second: :socket(:west) }) fails :no_change
   expect world.swap(Swap { first: :socket(:north), second: :floor }) fails :no_change
 }
+
+fn walk(edit world: World, direction: Direction, steps: Int) {
+  for _ in 0..steps { expect world.step(direction).travels() }
+}
+
+const thumb_and_floor = Swap { first: :socket(:thumb), second: :floor }
+
+test "a door shuts when the hand leaves the switch" {
+  var world = one_room(["@a.A."], whole_hand)
+  walk(edit world, :east, 1)
+  expect world.is_door_open(at(3, 0), :a)
+  walk(edit world, :east, 1)
+  expect world.step(:east) == :blocked(:shut_door)
+}
+
+test "any finger holds a switch, for its own doors only" {
+  var world = one_room(["@a.AB"], Hand { east: :stiff, thumb: each(Kind.all) })
+  walk(edit world, :east, 1)
+  world.swap(thumb_and_floor)
+  walk(edit world, :east, 2)
+  expect world.step(:east) == :blocked(:shut_door)
+}
+
+test "a switch in an earlier room opens nothing" {
+  var world = World.new([Room { plan: ["@aX"] }, Room { plan: ["@A"] }], whole_hand)
+  walk(edit world, :east, 1)
+  world.swap(thumb_and_floor)
+  walk(edit world, :east, 1)
+  expect world.spot.room == 1 and world.move(:east) == :blocked(:shut_door)
+}
+
+test "a doorstop lets the hand take every finger through" {
+  var world = one_room(["@a.AX"], whole_hand)
+  south_and_floor = Swap { first: :socket(:south), second: :floor }
+  walk(edit world, :east, 1)
+  world.swap(south_and_floor)
+  walk(edit world, :east, 2)
+  world.swap(thumb_and_floor)
+  walk(edit world, :west, 2)
+  world.swap(south_and_floor)
+  walk(edit world, :east, 2)
+  world.swap(thumb_and_floor)
+  walk(edit world, :east, 1)
+  expect world.is_home
+}
+
+test "only a stiff finger can be left in a doorway" {
+  var world = one_room(["@aA"], Hand { east: :stiff, thumb: each(Kind.magnetic, Kind.springy) })
+  walk(edit world, :east, 2)
+  swap = each(thumb_and_floor, Swap { first: :floor, second: :socket(:thumb) })
+  expect world.swap(swap) fails :weak_doorstop
+  world.swap(Swap { first: :socket(:thumb), second: :socket(:west) })
+}
