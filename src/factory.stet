@@ -5,7 +5,16 @@ import ./world { World }
 
 pub fn start() -> World { World.new(rooms, Hand { east: :stiff }) }
 
-const rooms: List<Room> = [scrap_bin]
+const rooms: List<Room> = [
+  scrap_bin,
+  sorting_line,
+  sweeping_hall,
+  gantry,
+  toll_gates,
+  fire_door,
+  dispatch,
+  workstation,
+]
 
 const scrap_bin = Room {
   name: "The scrap bin",
@@ -21,4 +30,120 @@ const scrap_bin = Room {
     "#############",
   ],
   fingers_needed: 2,
+}
+
+const sorting_line = Room {
+  name: "The sorting line",
+  story: "Two fingers, four directions, and no swapping on grating. But the belts go where you can't, one square after each step. Space waits a step.",
+  plan: [
+    "X::::########",
+    "####M#::O.s.#",
+    "####:::##...#",
+    "#>>>v######M#",
+    "#:##v#>>>v#:#",
+    "#:M#>>:##>>:#",
+    "#.@:#::######",
+    "#..:::#######",
+  ],
+  fingers_needed: 3,
+}
+
+const sweeping_hall = Room {
+  name: "The sweeping hall",
+  story: "The sweepers take you for litter, and shove you ahead of them. That's a nuisance, unless it's the way you wanted to go.",
+  plan: [
+    "####::::::::v",
+    "####:####M##v",
+    "X<<<<#:##:##v",
+    "######::::<<<",
+    "..####:######",
+    ".@:O:::######",
+    "..####:######",
+    "#^<<<<<######",
+  ],
+  sweepers: [(:east, 5, 0), (:south, 6, 3)],
+  fingers_needed: 3,
+}
+
+const gantry = Room {
+  name: "The gantry",
+  story: "A finger is stuck at the end of a guarded belt, and the lever that reverses the belts is up a ladder. Ladders and levers take a grip, and a grip takes a stiff thumb.",
+  plan: [
+    "^>>>>########",
+    "^###:L##:H:##",
+    "^###O###M#O##",
+    "^#:M:#:O:#::X",
+    "^#H###H######",
+    "^..@...######",
+    "##....))))))#",
+    "#############",
+  ],
+  riders: [(:springy, 11, 6)],
+  fingers_needed: 4,
+}
+
+const toll_gates = Room {
+  name: "The toll gates",
+  story: "Two doors, two switches, and no way back. A door is open only while something rests on its switch, so two of your fingers will be staying here. Choose well.",
+  plan: [
+    "#b:O:####:M:X",
+    "#v##O####M###",
+    "#v##:###H:###",
+    "#>>>@m>AB####",
+    "####:^#######",
+    "####O^#######",
+    "####:^#######",
+    "####:a#######",
+  ],
+  fingers_needed: 3,
+}
+
+const fire_door = Room {
+  name: "The fire door",
+  story: "You can't spare another finger, so whatever holds this switch has to be fetched again. A stiff finger that's left in a doorway stops the door from closing.",
+  plan: [
+    "########.s###",
+    "##v:M::A..###",
+    "##v###:##O#:X",
+    "##v###:##:#H#",
+    "..v#:M:##:M:#",
+    "@.a::########",
+    "...##########",
+    "#############",
+  ],
+  fingers_needed: 4,
+}
+
+const dispatch = Room {
+  name: "Dispatch",
+  story: "The switch is on the wrong side of its door, at the end of a tunnel that only a finger would fit through. The sweeper tidies away anything that's left in its lane.",
+  plan: [
+    "#############",
+    "#.....))))a.#",
+    "###.######..:",
+    "#...######.#O",
+    "#@..######A#:",
+    "##M#######M#H",
+    "##::O::O:::#X",
+    "#############",
+  ],
+  sweepers: [(:east, 1, 1)],
+  fingers_needed: 4,
+}
+
+const workstation = Room {
+  name: "The workstation",
+  story: "There it is: your arm, hanging over its bench with an empty wrist. It wants five fingers, and you have four.",
+  plan: [
+    "b:M:##:M::H:#",
+    "v##O##O####M#",
+    "v##H##:##X::#",
+    ">>..@.B######",
+    "##a...)))#L##",
+    "#####A####M##",
+    "###::::::::::",
+    "#############",
+  ],
+  riders: [(:stiff, 8, 4)],
+  sweepers: [(:east, 3, 6)],
 }

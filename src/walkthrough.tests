@@ -1,0 +1,58 @@
+// A way through each room, and a player for it.
+import ./factory
+import ./grid { Direction }
+import ./world { Slot, Swap, World }
+
+// Arrows are ^ < > and v, a wait is _, and a pair of letters is the two keys of a swap.
+pub const solutions: List<Text> = [
+  ">> ds vvv ws df ^>>>>>>>^>^^>",
+  "wd ws v ws >>>^^^_>>^^^^ ad < as af <<<v<<^^<<<<",
+  "_____________ ad >>>>^^>>>^^^____vv___",
+  "wd as < ae ^^>>^>^________>>>>> wd ds v df ^>^^>^^>>v>>",
+  "wd as ^^<< ws af vv>vvv> wd sf ^^ df >>^>^^>>>",
+  ">> we ef >>^>>^^^> wf ad <<<<<___ wa df >>^>>^^^> ef >^> sf vvv>>^^>",
+  "____^>>^^ wa ds ef vv<v wa vv>>>>>>^^^^^ ds ef >v>vvv",
+  "______________v as << af >>> ds vv____^^__^v____^^ wa df <<< wf ^>^^<<< af v_>>>>> as df <<<^^<<< ad sf v_>>>>> af ^^>>>>>vv<<",
+]
+
+table direction_for(symbol: u8) -> Direction? {
+  '^'  => :north
+  '<'  => :west
+  '>'  => :east
+  'v'  => :south
+  else => none
+}
+
+table slot_for(symbol: u8) -> Slot? {
+  'w'  => :socket(:north)
+  'a'  => :socket(:west)
+  'd'  => :socket(:east)
+  's'  => :socket(:south)
+  'e'  => :socket(:thumb)
+  'f'  => :floor
+  else => none
+}
+
+pub fn play(edit world: World, solution: Str) {
+  for word in solution.words() {
+    if slot_for(word[0]) is some(first) and slot_for(word[1]) is some(second) {
+      world.swap(Swap { first, second })
+      continue
+    }
+
+    for symbol in word.bytes {
+      if direction_for(symbol) is some(direction) {
+        _ = world.step(direction)
+      } else {
+        world.wait()
+      }
+    }
+  }
+}
+
+// The factory as the walkthrough finds it on entering this room.
+pub fn arriving_in(room: Int) -> World {
+  var world = factory.start()
+  for solution in solutions[..room] { play(edit world, solution) }
+  world
+}
