@@ -43,7 +43,7 @@ const sorting_line = Room {
     "#:##v#>>>v#:#",
     "#:M#>>:##>>:#",
     "#.@:#::######",
-    "#..:::#######",
+    "#.#:::#######",
   ],
   fingers_needed: 3,
 }

@@ -6,7 +6,7 @@ import ./world { Slot, Swap, World }
 // Arrows are ^ < > and v, a wait is _, and a pair of letters is the two keys of a swap.
 pub const solutions: List<Text> = [
   ">> ds vvv ws df ^>>>>>>>^>^^>",
-  "wd ws v ws >>>^^^_>>^^^^ ad < as af <<<v<<^^<<<<",
+  "wa < wa wd ^^^_>_>^_>>^^^^ ad < as af <<<v<<^^<<<<",
   "_____________ ad >>>>^^>>>^^^____vv___",
   "wd as < ae ^^>>^>^________>>>>> wd ds v df ^>^^>^^>>v>>",
   "wd as ^^<< ws af vv>vvv> wd sf ^^ df >>^>^^>>>",
