@@ -4,20 +4,24 @@ import ./grid { Direction }
 import ./words
 import ./world { Slot, Swap, World }
 
+pub type Dialog = help | quit
+
 pub type App {
   pub readonly game: Game,
   // The first half of a swap, which waits for the second.
   pub readonly picked: Slot? = none,
   // What came of the last command. If there's nothing to say, the screen tells the room's story.
   pub readonly notice: Text? = none,
+  pub readonly dialog: Dialog? = none,
 }
 
 pub fn App.new(take world: World) -> App { App { game: Game.new(world) } }
 
-// Drops the notice, and a swap that's half chosen or waiting for a yes.
+// Drops the notice, a dialog, and a swap that's half chosen or waiting for a yes.
 pub fn App.cancel(edit self) {
   @picked = none
   @notice = none
+  @dialog = none
   @game.cancel_swap()
 }
 
@@ -45,3 +49,23 @@ pub fn App.pick(edit self, slot: Slot) {
 }
 
 pub fn App.confirm_swap(edit self) { @game.confirm_swap() }
+
+pub fn App.undo(edit self) {
+  @cancel()
+  if not @game.undo() { @notice = "There's nothing to undo." }
+}
+
+pub fn App.restart_room(edit self) {
+  @cancel()
+  @game.restart_room()
+}
+
+pub fn App.give_hint(edit self) {
+  @cancel()
+  @notice = @game.world.room().hint
+}
+
+pub fn App.open(edit self, dialog: Dialog) {
+  @cancel()
+  @dialog = dialog
+}

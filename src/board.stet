@@ -35,14 +35,13 @@ fn sprite(top: Str, bottom: Str, color: Color, background: Color = shadow_color)
 pub fn draw(edit frame: Frame, world: World) {
   for y in 0..room_rows {
     for x in 0..room_columns {
-      draw_square(edit frame, world, Spot { room: world.spot.room, x, y })
+      spot = Spot { room: world.spot.room, x, y }
+      draw_square(edit frame, x * square_width, y * square_height, world, spot)
     }
   }
 }
 
-fn draw_square(edit frame: Frame, world: World, spot: Spot) {
-  column = spot.x * square_width
-  row = spot.y * square_height
+pub fn draw_square(edit frame: Frame, column: Int, row: Int, world: World, spot: Spot) {
   ground = ground_sprite(world, spot)
   background = ground.style.background
   if spot == world.spot {

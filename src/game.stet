@@ -1,25 +1,37 @@
-// A game in progress. It stands between the player and the world, and holds back a swap that would
-// strand the hand until the player has agreed to it.
+// A game in progress. It stands between the player and the world, keeps the past for undo, and
+// holds back a swap that would strand the hand until the player has agreed to it.
 import ./grid { Direction }
 import ./hand { Move }
 import ./world { Swap, World }
 
 pub type Game {
   pub readonly world: World,
+  // The world before each move, oldest first.
+  past: List<World> = [],
   // The swap that the player is being warned about.
   pub readonly risky_swap: Swap? = none,
 }
 
 pub fn Game.new(take world: World) -> Game { Game { world } }
 
-pub fn Game.step(edit self, direction: Direction) -> Move {
+// A move that changed nothing isn't kept, so that every undo does something.
+fn Game.advance(edit self, take after: World) {
   @risky_swap = none
-  @world.step(direction)
+  before = replace(edit @world, after)
+  if before != @world { @past.push(before) }
+}
+
+pub fn Game.step(edit self, direction: Direction) -> Move {
+  var after = copy @world
+  move = after.step(direction)
+  @advance(after)
+  move
 }
 
 pub fn Game.wait(edit self) {
-  @risky_swap = none
-  @world.wait()
+  var after = copy @world
+  after.wait()
+  @advance(after)
 }
 
 // Makes the swap at once if it's safe, and otherwise leaves it in `risky_swap`.
@@ -33,14 +45,29 @@ pub fn Game.swap(edit self, swap: Swap) {
   @risky_swap = none
   var after = copy @world
   after.swap(swap)
-  if after.can_move() { @world = after } else { @risky_swap = swap }
+  if after.can_move() { @advance(after) } else { @risky_swap = swap }
 }
 
 pub fn Game.confirm_swap(edit self) {
   claim if old @risky_swap is none { identical(@world, old @world) }
 
-  swap = @risky_swap.take() else return
-  @world.swap(swap) catch _ { panic("the world hasn't changed since this swap was tried") }
+  swap = @risky_swap else return
+  var after = copy @world
+  after.swap(swap) catch _ { panic("the world hasn't changed since this swap was tried") }
+  @advance(after)
 }
 
 pub fn Game.cancel_swap(edit self) { @risky_swap = none }
+
+// Returns false if there's nothing to undo.
+pub fn Game.undo(edit self) -> Bool {
+  @risky_swap = none
+  @world = @past.pop() else return false
+  true
+}
+
+// Goes back to when the hand entered this room. That counts as a move, so it can be undone too.
+pub fn Game.restart_room(edit self) {
+  entered = @past.first_where(world => world.spot.room == @world.spot.room) else @world
+  @advance(entered)
+}

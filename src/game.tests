@@ -1,5 +1,6 @@
 import ./hand { Hand }
 import ./helpers { one_room }
+import ./room { Room }
 import ./world { Slot }
 
 const from_east = Slot.socket(:east)
@@ -35,4 +36,40 @@ test "a warning lapses at a no, or at a step" {
   if each(true, false) { game.cancel_swap() } else { _ = game.step(:east) }
   game.confirm_swap()
   expect game.world.fingers.hand() == Hand { east: :stiff }
+}
+
+test "undo takes back steps, waits and swaps, and skips what changed nothing" {
+  start = one_room(["@>>.."], Hand { east: :stiff })
+  var game = Game.new(start)
+  game.wait()
+  _ = game.step(:north)
+  _ = game.step(:east)
+  game.wait()
+  game.swap(Swap { first: from_east, second: :floor })
+  game.confirm_swap()
+  for x in [3, 2, 0] { expect game.undo() and game.world.spot.x == x }
+  expect game.world == start and not game.undo()
+}
+
+test "a warning lapses at an undo" {
+  var game = Game.new(one_room(["@.."], Hand { east: :stiff }))
+  _ = game.step(:east)
+  game.swap(Swap { first: from_east, second: :floor })
+  expect game.undo() and game.risky_swap is none
+}
+
+test "a restart goes back to this room's entrance, and can be undone" {
+  var game =
+    Game.new(World.new([Room { plan: ["@X"] }, Room { plan: ["@m.."] }], Hand { east: :stiff }))
+  _ = game.step(:east)
+  entered = game.world
+  game.restart_room()
+  expect game.world == entered
+
+  _ = game.step(:east)
+  game.swap(Swap { first: from_east, second: :floor })
+  played = game.world
+  game.restart_room()
+  expect game.world == entered
+  expect game.undo() and game.world == played
 }

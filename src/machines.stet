@@ -21,8 +21,14 @@ fn World.has_room_for_finger(self, spot: Spot) -> Bool {
     and @sweeper_at(spot) is none
 }
 
+// Where a belt is about to take the hand, if anywhere.
+pub fn World.next_ride(self) -> Spot? {
+  next = try @downstream(@spot)
+  if @terrain(next) == :clear { next } else { none }
+}
+
 fn World.run_belts(edit self) {
-  if @downstream(@spot) is some(next) and @terrain(next) == :clear { @spot = next }
+  if @next_ride() is some(next) { @spot = next }
 
   // A finger may be waiting for the one ahead of it, so keep going until none of the rest can move.
   var riders = @loose_spots()

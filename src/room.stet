@@ -26,6 +26,8 @@ pub data Room {
   name: Text = "",
   // What the player is told on arriving.
   story: Text = "",
+  // A nudge toward the solution, for a player who asks.
+  hint: Text = "",
   // One row of squares to a line, in the symbols of `tile_for`.
   plan: List<Text>,
   // Fingers that start on a belt, where the plan has no room for a letter: a kind, an x and a y.

@@ -5,6 +5,7 @@ import ./app { App }
 import ./board
 import ./grid { Direction }
 import ./hand_panel
+import ./legend
 import ./words
 import ./world { World }
 
@@ -50,11 +51,13 @@ fn play_screen(edit app: App) {
     message(app)
     ui.spacer()
     ui.label("arrows move   space wait   w a s d e f  pick two to swap", style: muted)
-    ui.label("q quit", style: muted)
+    ui.label("z undo   r restart the room   h hint   ? help   q quit", style: muted)
   })
 
   play_keys(edit app)
   if app.game.risky_swap is not none { warning_dialog(edit app) }
+  if app.dialog == :help { help_dialog(edit app) }
+  if app.dialog == :quit { quit_dialog(edit app) }
 }
 
 fn play_keys(edit app: App) {
@@ -67,8 +70,12 @@ fn play_keys(edit app: App) {
   }
 
   if ui.is_pressed(:char(' ')) { app.wait() }
+  if ui.is_pressed(:char('z')) or ui.is_pressed(:backspace) { app.undo() }
+  if ui.is_pressed(:char('r')) { app.restart_room() }
+  if ui.is_pressed(:char('h')) { app.give_hint() }
+  if ui.is_pressed(:char('?')) { app.open(:help) }
+  if ui.is_pressed(:char('q')) { app.open(:quit) }
   if ui.is_pressed(:escape) { app.cancel() }
-  if ui.is_pressed(:char('q')) { ui.quit() }
 }
 
 fn room_panel(world: World) {
@@ -93,6 +100,25 @@ fn warning_dialog(edit app: App) {
     ui.text("This swap would leave the hand unable to move.")
     if ui.is_pressed(:char('y'), help: "swap anyway") { app.confirm_swap() }
     if ui.is_pressed(:char('n'), help: "leave it") or ui.is_pressed(:escape) { app.cancel() }
+    ui.key_help()
+  })
+}
+
+fn help_dialog(edit app: App) {
+  ui.dialog("help", "How a hand gets about", width: :fixed(screen_width), () => {
+    ui.text(words.rules)
+    ui.canvas(height: :fixed(legend.height), (edit frame) => legend.draw(edit frame))
+    if ui.is_pressed(:escape, help: "close") or ui.is_pressed(:char('?')) { app.cancel() }
+    ui.key_help()
+  })
+}
+
+// The q key is right beside the sockets' keys, so it's easy to hit by mistake.
+fn quit_dialog(edit app: App) {
+  ui.dialog("quit", "Quit?", gap: 1, () => {
+    ui.text("The game isn't saved. Next time, you'll be back in the scrap bin.")
+    if ui.is_pressed(:char('y'), help: "quit") { ui.quit() }
+    if ui.is_pressed(:char('n'), help: "play on") or ui.is_pressed(:escape) { app.cancel() }
     ui.key_help()
   })
 }

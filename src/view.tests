@@ -3,6 +3,7 @@ import extra/tui { Frame }
 import ./factory
 import ./hand { Hand }
 import ./helpers { one_room }
+import ./walkthrough { arriving_in }
 
 const up = "\x1b[A"
 const down = "\x1b[B"
@@ -66,4 +67,42 @@ test "a screen of any size can be drawn" (columns: u8, rows: u8) {
   var app = App.new(factory.start()), session = ui.Session.new((Int(columns), Int(rows)))
   screen = render(edit session, edit app).text()
   expect screen.contains("The scrap bin") == (columns >= 80 and rows >= 24)
+}
+
+test "z undoes a move and r restarts the room" {
+  start = screen_after(corridor(), [])
+  expect screen_after(corridor(), [right, "z"]) == start
+  expect screen_after(corridor(), [right, "fa", right, "r"]) == start
+  expect screen_after(corridor(), ["z"]).contains("nothing to undo")
+}
+
+test "a hand that's riding or stuck is told what to press" {
+  world = one_room(["@>>:"], Hand { east: :stiff })
+  expect screen_after(world, [right]).contains("Press Space to ride")
+  expect screen_after(world, [right, " "]).contains("No finger can move you from here. Space waits")
+}
+
+test "each room's story and hint fit on the screen" {
+  world = arriving_in(each(0..factory.start().rooms.size))
+  expect on_one_line(screen_after(world, [])).contains(world.room().story)
+  expect on_one_line(screen_after(world, ["h"])).contains(world.room().hint)
+}
+
+fn on_one_line(screen: Str) -> Text { screen.words().list().join(" ") }
+
+test "the help shows every caption, and holds the game until it's closed" {
+  help = screen_after(corridor(), ["?"])
+  for entry in legend.entries {
+    expect help.contains(entry.name) and help.contains(entry.caption)
+  }
+
+  expect screen_after(corridor(), ["?", right, each("?", escape)]) == screen_after(corridor(), [])
+}
+
+test "q asks before it quits" {
+  (keys, has_quit) = each(("q", false), ("qq", false), ("qny", false), ("qy", true))
+  var app = App.new(corridor()), session = ui.Session.new((80, 24))
+  session.send_keys(keys)
+  _ = render(edit session, edit app)
+  expect session.has_quit() == has_quit
 }

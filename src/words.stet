@@ -3,6 +3,12 @@ import ./grid { Direction }
 import ./hand { Move, Reason }
 import ./world { Refusal, Slot, World }
 
+pub const rules = """
+  A finger pulls the hand toward its own side, and a stiff thumb gives a grip.
+  To swap, press two of w a s d (the sides), e (the thumb) and f (the floor).
+  Swaps take no time. Belts and sweepers move once after each step or wait.
+  """
+
 pub fn blocked(direction: Direction, reason: Reason) -> Text {
   side = direction.name
   match reason {
@@ -45,7 +51,11 @@ pub fn half_swap(world: World, slot: Slot) -> Text {
 // Whatever the player most needs to know about where the hand is.
 pub fn situation(world: World) -> Text {
   if world.tile(world.spot) == :exit {
-    "This takes {world.fingers_needed()} fingers, and you have {world.fingers.fitted_count()}."
+    "This takes {world.fingers_needed()} fingers, and you have {world.fingers.fitted_count()}. Go back for the rest, or press z to undo."
+  } else if world.next_ride() is not none {
+    "You're on a belt. Press Space to ride it."
+  } else if not world.is_steady() and not world.can_move() {
+    "No finger can move you from here. Space waits for the machines, z undoes a move, and r restarts the room."
   } else if world.is_steady() and world.finger_in(:floor) is some(kind) {
     "A {kind.name} finger lies here. To fit it, press f and then a socket: w, a, s, d or e."
   } else {
