@@ -14,6 +14,9 @@ pub type Game {
 
 pub fn Game.new(take world: World) -> Game { Game { world } }
 
+// Moves that were undone don't count.
+pub fn Game.move_count(self) -> Size { @past.size }
+
 // A move that changed nothing isn't kept, so that every undo does something.
 fn Game.advance(edit self, take after: World) {
   @risky_swap = none

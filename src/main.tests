@@ -2,6 +2,8 @@
 import sockets { FakeSignals }
 import system { FakeEnv, FakeLog, FakeStdin, FakeStdout }
 import unix { FakeTerminal }
+import extra/tui
+import ./walkthrough
 
 with Env = FakeEnv.new(),
   Log = FakeLog.new(),
@@ -17,6 +19,18 @@ test "q quits, and the terminal is put back" {
   Stdin.after(2s, "qy")
   expect main() == 0 and Terminal.mode is :normal
   expect Stdout.out.contains("The scrap bin")
+}
+
+test "the game can be won from the keyboard" {
+  run_as_written()
+  Stdin.after(1s, walkthrough.keystrokes())
+  Stdin.after(5s, "q")
+  expect main() == 0
+
+  // Only the cells that change are sent, so replay the output up to where the screen is put back.
+  var screen = tui.Pane.new(80, 24, 0)
+  _ = screen.push(Stdout.out.cut_bytes("\x1b[?1049l").0)
+  expect screen.frame(0).text().contains("just in time for the morning shift")
 }
 
 test "Ctrl-C isn't a success" {

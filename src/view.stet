@@ -3,6 +3,7 @@ import extra/term_ui as ui
 import extra/tui { Key, Style }
 import ./app { App }
 import ./board
+import ./ending
 import ./grid { Direction }
 import ./hand_panel
 import ./legend
@@ -34,7 +35,9 @@ pub fn show(edit app: App) {
       if ui.is_pressed(:char('q')) { ui.quit() }
     } else {
       margin = (Size((columns - screen_width) / 2), Size((rows - screen_height) / 2))
-      ui.column(height: :fill, padding: margin, () => play_screen(edit app))
+      ui.column(height: :fill, padding: margin, () => {
+        if app.game.world.is_home { ending.show(app.game) } else { play_screen(edit app) }
+      })
     }
   })
 }
@@ -105,7 +108,7 @@ fn warning_dialog(edit app: App) {
 }
 
 fn help_dialog(edit app: App) {
-  ui.dialog("help", "How a hand gets about", width: :fixed(screen_width), () => {
+  ui.dialog("help", "How a hand gets about", width: :fixed(screen_width), gap: 1, () => {
     ui.text(words.rules)
     ui.canvas(height: :fixed(legend.height), (edit frame) => legend.draw(edit frame))
     if ui.is_pressed(:escape, help: "close") or ui.is_pressed(:char('?')) { app.cancel() }

@@ -2,7 +2,7 @@
 import extra/tui { Frame }
 import ./factory
 import ./hand { Hand }
-import ./helpers { one_room }
+import ./helpers { one_room, whole_hand }
 import ./walkthrough { arriving_in }
 
 const up = "\x1b[A"
@@ -105,4 +105,11 @@ test "q asks before it quits" {
   session.send_keys(keys)
   _ = render(edit session, edit app)
   expect session.has_quit() == has_quit
+}
+
+test "the ending counts the moves, and takes no more" {
+  world = one_room([".@.X"], whole_hand)
+  won = screen_after(world, [right, "z", "wf", "wf", right, right])
+  expect won.contains("back to work in 4 moves.")
+  expect screen_after(world, ["wf", "wf", right, right, each("z", "r", "wf", up)]) == won
 }

@@ -56,3 +56,14 @@ pub fn arriving_in(room: Int) -> World {
   for solution in solutions[..room] { play(edit world, solution) }
   world
 }
+
+// The whole walkthrough, as a terminal would send it.
+pub fn keystrokes() -> Text {
+  solutions.join("")
+    .replace(" ", "")
+    .replace("_", " ")
+    .replace("^", "\x1b[A")
+    .replace("v", "\x1b[B")
+    .replace(">", "\x1b[C")
+    .replace("<", "\x1b[D")
+}

@@ -1,6 +1,6 @@
 // Types into the built program, PROGRAM, on a terminal of its own, and checks what it draws.
 //
-// Keep this to starting, a key or two and quitting. Test whole screens with a ui.Session.
+// It plays the first room. src/main.tests plays the whole game on a fake terminal.
 import exec
 import net
 import settings
@@ -29,8 +29,15 @@ fn main() {
   terminal = Exec.stream(child, :input) else panic("it has no terminal")
   var screen = tui.Pane.new(80, 24, 0)
   wait_for(terminal, edit screen, "→ crawl")
-  terminal.add("ds".bytes)
-  wait_for(terminal, edit screen, "↓ crawl")
+  terminal.add("df".bytes)
+  wait_for(terminal, edit screen, "unable to move")
+  terminal.add("n".bytes)
+
+  // Fetch the magnet, climb out of the bin and crawl to the hatch.
+  (up, down, right) = ("\x1b[A", "\x1b[B", "\x1b[C")
+  terminal.add("{right.repeat(2)}ds{down.repeat(3)}swfd{up}{right.repeat(7)}".bytes)
+  terminal.add("{up}{right}{up}{up}{right}".bytes)
+  wait_for(terminal, edit screen, "The sorting line")
   terminal.add("qy".bytes)
 
   // Read to the end, since it can't end while the terminal's buffer is full.
