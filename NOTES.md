@@ -4,8 +4,8 @@
 - The spec doesn't say where fingers can be rearranged. If that were possible everywhere, one finger
   would do for every direction, so the hand has to be on steady ground: floor, a switch or a doorway.
 - It doesn't say whether a swap is a step. Here it isn't, so the machines wait while the player thinks.
-- "Unable to move" is taken to mean that no direction would carry the hand off its square just then,
-  whether it lacks a finger or something is in the way.
+- "Unable to move" is taken to mean that no step would end with the hand on another square just then,
+  whether it lacks a finger, something is in the way, or a machine would put it straight back.
 
 ## Rules that must always hold
 1. Each finger is in exactly one socket or one place in the factory. None is lost, copied or changed,

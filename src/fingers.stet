@@ -31,6 +31,11 @@ pub fn Fingers.new(take list: List<Finger>) -> Fingers {
 }
 
 pub fn Fingers.at(self, place: Place) -> Kind? {
+  claim (result is none) == every finger in @list { finger.place != place }
+  claim every finger in @list {
+    if finger.place == place { result == finger.kind }
+  }
+
   @list.first_where(finger => finger.place == place)?.kind
 }
 
@@ -53,6 +58,11 @@ pub fn Fingers.exchange(edit self, first: Place, second: Place) {
   claim every i in 0..@list.size {
     was = (old @list)[i].place
     @list[i].place == if was == first { second } else if was == second { first } else { was }
+  }
+
+  claim every place: Place {
+    source = if place == first { second } else if place == second { first } else { place }
+    @at(place) == (old self).at(source)
   }
 
   for edit finger in @list {

@@ -30,6 +30,12 @@ test "giving up the thumb is risky when a ladder is the only way" {
   expect game.risky_swap is not none
 }
 
+test "facing a belt that only brings the hand back is no way to move" {
+  var game = Game.new(one_room([">@."], Hand { east: :stiff }))
+  game.swap(Swap { first: from_east, second: :socket(:west) })
+  expect game.risky_swap is not none
+}
+
 test "a warning lapses at a no, or at a step" {
   var game = Game.new(one_room(["@.."], Hand { east: :stiff }))
   game.swap(Swap { first: from_east, second: :floor })

@@ -10,7 +10,7 @@ pub const solutions: List<Text> = [
   "_____________ ad >>>>^^>>>^^^____vv___",
   "wd as < ae ^^>>^>^________>>>>> wd ds v df ^>^^>^^>>v>>",
   "wd as ^^<< ws af vv>vvv> wd sf ^^ df >>^>^^>>>",
-  ">> we ef >>^>>^^^> wf ad <<<<<___ wa df >>^>>^^^> ef >^> sf vvv>>^^>",
+  ">> we ef >>^>>^^^> wf ad <<<<<___ wf ad >>^>>^^^> ef >^> sf vvv>>^^>",
   "____^>>^^ wa ds ef vv<v wa vv>>>>>>^^^^^ ds ef >v>vvv",
   "______________v as << af >>> ds vv____^^__^v____^^ wa df <<< wf ^>^^<<< af v_>>>>> as df <<<^^<<< ad sf v_>>>>> af ^^>>>>>vv<<",
 ]
@@ -37,6 +37,7 @@ pub fn play(edit world: World, solution: Str) {
   for word in solution.words() {
     if slot_for(word[0]) is some(first) and slot_for(word[1]) is some(second) {
       world.swap(Swap { first, second })
+      expect world.can_move()  // A warning would stop the keys that follow.
       continue
     }
 

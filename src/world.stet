@@ -87,12 +87,19 @@ pub fn World.move(self, direction: Direction) -> Move {
   @fingers.hand().move(direction, @terrain(ahead), @terrain(ahead.next(direction)))
 }
 
-pub fn World.can_move(self) -> Bool { Direction.all.any(direction => @move(direction).travels()) }
+pub fn World.can_move(self) -> Bool { Direction.all.any(direction => @gets_away(direction)) }
+
+// A step doesn't count if a belt or a sweeper puts the hand straight back.
+fn World.gets_away(self, direction: Direction) -> Bool {
+  var after = copy self
+  after.step(direction).travels() and after.spot != @spot
+}
 
 // A move that's blocked isn't a step, and changes nothing.
 pub fn World.step(edit self, direction: Direction) -> Move {
   claim result == (old self).move(direction)
   claim if result is :blocked(_) { identical(self, old self) }
+  claim @fingers.hand() == (old @fingers).hand()
 
   move = @move(direction)
   ahead = @spot.next(direction)
@@ -109,6 +116,9 @@ pub fn World.step(edit self, direction: Direction) -> Move {
 
 // Lets the machines make the one move that follows each step.
 pub fn World.wait(edit self) {
+  // No machine takes a fitted finger, or fits a loose one.
+  claim @fingers.hand() == (old @fingers).hand()
+
   @run_belts()
   for index in 0..@sweepers.size { @run_sweeper(index) }
   @leave_if_able()
@@ -166,6 +176,10 @@ pub fn World.swap(edit self, swap: Swap) {
   claim fails == ((old self).refusal(swap) is not none)
   claim if fails { identical(self, old self) }
   claim identical(self, World { ..old self, fingers: @fingers })
+  claim if succeeds {
+    @finger_in(swap.first) == (old self).finger_in(swap.second)
+      and @finger_in(swap.second) == (old self).finger_in(swap.first)
+  }
 
   if @refusal(swap) is some(reason) { fail reason }
   @fingers.exchange(@place(swap.first), @place(swap.second))
