@@ -42,6 +42,12 @@ pub fn Game.swap(edit self, swap: Swap) {
   // A swap that goes through by itself leaves the hand a way to go.
   claim identical(@world, old @world) or @world.can_move()
 
+  // An allowed swap is never dropped: it's either made or warned about.
+  claim fails == ((old @world).refusal(swap) is not none)
+  claim if succeeds and @risky_swap is none {
+    @world.finger_in(swap.first) == (old @world).finger_in(swap.second)
+  }
+
   // Nothing has happened yet when the warning appears.
   claim if @risky_swap is some(held) { held == swap and identical(@world, old @world) }
 

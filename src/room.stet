@@ -77,6 +77,8 @@ pub fn Room.tile(self, x: Int, y: Int) -> Tile {
 
 // `number` is this room's position in the factory.
 pub fn Room.entrance(self, number: Size) -> Spot {
+  claim result.room == number and @tile(result.x, result.y) == :floor
+
   for y, row in @plan {
     if row.find('@') is some(x) { return Spot { room: number, x, y } }
   }

@@ -113,3 +113,19 @@ test "the ending counts the moves, and takes no more" {
   expect won.contains("back to work in 4 moves.")
   expect screen_after(world, ["wf", "wf", right, right, each("z", "r", "wf", up)]) == won
 }
+
+test "whatever is typed, the warning shows just when a swap is held back" (
+  room: u8,
+  choices: List<u8>,
+) {
+  world = arriving_in(room % 8)
+  var app = App.new(world), session = ui.Session.new((80, 24))
+  _ = render(edit session, edit app)
+  for choice in choices {
+    events = session.active_events()
+    session.send_event(events[choice % events.size])
+    screen = render(edit session, edit app).text()
+    if session.has_quit() { return }
+    expect screen.contains("unable to move") == (app.game.risky_swap is not none)
+  }
+}

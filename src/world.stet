@@ -30,8 +30,13 @@ pub type World {
     every socket: Socket { @fingers.at(:socket(socket)) is not none }
   }
 
+  // The hand is never inside a wall, a lever or a tunnel, or over a pit.
+  claim @spot.room < @rooms.size and can_hold_hand(@rooms[@spot.room].tile(@spot.x, @spot.y))
+
   // Nothing that happens in the factory loses a finger, adds one or changes its kind.
   claim every method { are_same_fingers((old self).fingers.list, @fingers.list) }
+
+spec fn can_hold_hand(tile: Tile) -> Bool { tile is not (:wall | :lever | :tunnel(_) | :pit) }
 
 // The hand starts in the first room, and its arm is at the last room's exit.
 pub fn World.new(take rooms: List<Room>, hand: Hand) -> World {
