@@ -17,3 +17,17 @@
    finger, or put the hand where it can't be.
 5. The arm takes the hand back only with five fingers.
 6. The game can always be won. However the player reached a room, it can be finished from its start.
+
+## Other rules
+- The hand never turns, and a finger in the thumb socket isn't a leg.
+- A blocked move isn't a step. Pulling a lever is one, and reverses every belt in that room.
+- Any finger gets the hand off steel or a ladder. A leap can't land on either, or on a sweeper.
+- After a step the belts move, then the sweepers, and then the exit is checked. Only the hand's room moves.
+- A belt holds what it can't deliver. A sweeper that can't shove what's in its way, or reaches the
+  end of the floor or grating, spends that step turning around.
+- Machines move a loose finger only onto floor, a switch, a belt or a tunnel that's free.
+- A door can't close on the hand or on a doorstop. Only a stiff finger may be put down in a doorway.
+- Each exit takes a number of fitted fingers, and is one way. Fingers that are left behind stay there.
+- Undo goes back through every room. A restart counts as a move, so it can be undone.
+- A swap that would change nothing is refused, with a message.
+- In a window smaller than 80 by 24, the game pauses and asks for a larger one.
