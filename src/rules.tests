@@ -7,9 +7,9 @@ import ./world { Swap, World }
 type Command = step(Direction) | wait | swap(Swap) | confirm | undo | restart
 
 // Random commands rarely get far, so each run starts part of the way along the walkthrough.
-fn partway(words: Int) -> World {
-  var world = walkthrough.arriving_in(0)
-  script = walkthrough.solutions.join(" ").words().map(word => Text(word))
+fn partway(room: Int, words: Int) -> World {
+  var world = walkthrough.arriving_in(room)
+  script = walkthrough.solutions[room].words().list()
   walkthrough.play(edit world, script[..words % (script.size + 1)].join(" "))
   world
 }
@@ -46,7 +46,7 @@ fn can_leave_square(world: World) -> Bool {
 }
 
 test "no play breaks a rule" (head_start: u8, commands: List<Command>) {
-  start = partway(head_start)
+  start = partway(each(0..walkthrough.solutions.size), head_start)
   var game = Game.new(start)
   for command in commands {
     before = game.world
