@@ -65,8 +65,8 @@ fn ground_sprite(world: World, spot: Spot) -> Sprite {
   match world.tile(spot) {
     :wall => {
       // A wall shows its shaded face where it ends.
-      face = if world.tile(spot.next(:south)) == :wall { "████" } else { "▀▀▀▀" }
-      sprite("████", face, :numbered(60), :numbered(235))
+      face = if world.tile(spot.next(:south)) == :wall { "░░░░" } else { "▄▄▄▄" }
+      sprite("░░░░", face, :numbered(235), :numbered(60))
     }
     :floor => sprite("    ", "   .", :numbered(242), floor_color)
     :grating => sprite("┼┼┼┼", "┼┼┼┼", :numbered(239))
@@ -157,8 +157,12 @@ fn draw_hand(edit frame: Frame, column: Int, row: Int, hand: Hand, ground: Color
     paint.palm("▀▀", hand.south),
     paint.finger("▀", hand.east),
   ]
-  frame.put_row(column, row, top)
-  frame.put_row(column, row + 1, bottom)
+
+  // `put_row` would drop a blank at the end, and with it the ground's color.
+  for part, offset in [0, 1, 3] {
+    frame.put(column + offset, row, top[part].text, top[part].style)
+    frame.put(column + offset, row + 1, bottom[part].text, bottom[part].style)
+  }
 }
 
 // The ground shows through wherever a socket is empty.

@@ -30,7 +30,8 @@ pub fn show(edit app: App) {
   ui.with_size((columns, rows) => {
     if columns < screen_width or rows < screen_height {
       ui.text(
-        "The game needs {screen_width} by {screen_height} characters. Enlarge the window, or press q to quit."
+        "The game needs {screen_width} by {screen_height} characters. "
+          + "Enlarge the window, or press q to quit."
       )
       if ui.is_pressed(:char('q')) { ui.quit() }
     } else {

@@ -129,3 +129,12 @@ test "whatever is typed, the warning shows just when a swap is held back" (
     expect screen.contains("unable to move") == (app.game.risky_swap is not none)
   }
 }
+
+test "the ground shows through the hand's empty sockets" {
+  var frame = Frame.new((4, 2))
+  world = one_room(["@"], Hand { west: :stiff })
+  board.draw_square(edit frame, 0, 0, world, world.spot)
+  for row in frame.runs() {
+    expect row.all(run => run.style.background != :usual) and tui.row_width(row) == 4
+  }
+}

@@ -51,13 +51,15 @@ pub fn half_swap(world: World, slot: Slot) -> Text {
 // Whatever the player most needs to know about where the hand is.
 pub fn situation(world: World) -> Text {
   if world.tile(world.spot) == :exit {
-    "This takes {world.fingers_needed()} fingers, and you have {world.fingers.fitted_count()}. Go back for the rest, or press z to undo."
+    "This takes {world.fingers_needed()} fingers, and you have {world.fingers.fitted_count()}. "
+      + "Go back for the rest, or press z to undo."
   } else if world.next_ride() is not none {
     "You're on a belt. Press Space to ride it."
   } else if not world.is_steady() and not world.can_move() {
-    "No finger can move you from here. Space waits for the machines, z undoes a move, and r restarts the room."
+    "No finger can move you from here. Space waits for the machines, "
+      + "z undoes a move, and r restarts the room."
   } else if world.is_steady() and world.finger_in(:floor) is some(kind) {
-    "A {kind.name} finger lies here. To fit it, press f and then a socket: w, a, s, d or e."
+    "A {kind.name} finger lies here. To fit it, press f and then a socket's key."
   } else {
     world.room().story
   }
