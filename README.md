@@ -37,8 +37,8 @@ standing on in the east socket, and `d` `f` puts it down again.
 - Each finger has one place, and no two share a socket or a square. No step, swap or machine loses
   a finger, adds one or changes its kind.
 - Whether the hand can crawl, climb, leap or pull follows from its sockets and the two squares in
-  front of it, by the rules above. Working out what's on those squares, such as whether a door is
-  open, is only tested.
+  front of it, by the rules above. Which socket faces which way, and what's on those squares, such
+  as whether a door is open, are only tested.
 - A swap exchanges what its two places hold. One that's allowed is either made, leaving the hand able
   to move, or held back for a warning with nothing changed. The meaning of "able to move", and the
   dialog that shows the warning and takes the answer, are only tested.
