@@ -18,6 +18,15 @@ pub table opposite(direction: Direction) -> Direction {
 pub data Spot { room: Size, x: Int, y: Int }
 
 pub fn Spot.next(self, direction: Direction) -> Spot {
+  // North is up the screen, and west is to the left.
+  claim result.room == @room
+  claim match direction {
+    :north => result.x == @x and result.y == @y - 1
+    :west => result.x == @x - 1 and result.y == @y
+    :east => result.x == @x + 1 and result.y == @y
+    :south => result.x == @x and result.y == @y + 1
+  }
+
   Spot { room: @room, x: @x + direction.dx, y: @y + direction.dy }
 }
 

@@ -1,5 +1,5 @@
 // The factory at one moment, and the rules by which it changes.
-part machines
+part machines, terms
 
 import ./fingers { Finger, Fingers, Place, are_same_fingers }
 import ./grid { Direction, Spot, opposite }
@@ -67,6 +67,8 @@ fn World.is_occupied(self, spot: Spot) -> Bool {
 
 // A door is open while its switch is held, and can't close on something that's in the doorway.
 pub fn World.is_door_open(self, door: Spot, circuit: Circuit) -> Bool {
+  claim result == (@is_held(circuit) or door == @spot or @fingers.at(:ground(door)) is not none)
+
   @is_occupied(door)
     or @tile(@spot) == :switch(circuit)
     or @loose_spots().any(spot => @tile(spot) == :switch(circuit))
@@ -88,6 +90,12 @@ fn World.terrain(self, spot: Spot) -> Terrain {
 
 // What `step` would do in this direction.
 pub fn World.move(self, direction: Direction) -> Move {
+  // Each move is offered just when the fitted fingers and the real squares allow it.
+  claim (result == :crawl) == @may_crawl(direction)
+  claim (result == :climb) == @may_climb(direction)
+  claim (result == :leap) == @may_leap(direction)
+  claim (result == :pull) == @may_pull(direction)
+
   ahead = @spot.next(direction)
   @fingers.hand().move(direction, @terrain(ahead), @terrain(ahead.next(direction)))
 }
@@ -105,6 +113,22 @@ pub fn World.step(edit self, direction: Direction) -> Move {
   claim result == (old self).move(direction)
   claim if result is :blocked(_) { identical(self, old self) }
   claim @fingers.hand() == (old @fingers).hand()
+
+  // Any other takes the hand where it should, or throws the lever, and the machines then move once.
+  claim if result is :crawl | :climb {
+    moved = World { ..old self, spot: (old @spot).next(direction) }
+    if moved.after_wait() returns after { identical(self, after) }
+  }
+
+  claim if result == :leap {
+    landed = World { ..old self, spot: (old @spot).next(direction).next(direction) }
+    if landed.after_wait() returns after { identical(self, after) }
+  }
+
+  claim if result == :pull {
+    pulled = World { ..old self, is_reversed: not old @is_reversed }
+    if pulled.after_wait() returns after { identical(self, after) }
+  }
 
   move = @move(direction)
   ahead = @spot.next(direction)

@@ -11,6 +11,16 @@ test "a crawl or a climb goes one square, and a leap goes two" {
   expect world.step(:east) == move and world.spot == at(x, 0)
 }
 
+test "a leap lands on clear ground, and nowhere else" {
+  var world = one_room(["@O{each(".", ":", ">", "a", "m", "X")}"], Hand { east: :springy })
+  expect world.step(:east) == :leap and world.spot == at(2, 0)
+
+  // This hand could climb the steel and the ladder, but not in the middle of a leap.
+  hand = Hand { north: :magnetic, east: :springy, thumb: :stiff }
+  var stopped = one_room(["@O{each("M", "H", "O", "L", ")", "A", "#", "")}"], hand)
+  expect stopped.step(:east) == :blocked(:no_landing) and stopped.spot == at(0, 0)
+}
+
 test "any finger gets the hand down from steel" {
   var world = one_room(["@M", "#."], Hand { east: :magnetic, south: :springy })
   expect world.step(:east) == :climb and world.step(:south) == :crawl

@@ -1,0 +1,67 @@
+// The terms that the world's claims are written in. They read only the plan, the list of fingers
+// and the list of sweepers, and share no helper with the rules that they judge. Keep it that way,
+// or one slip would change both.
+part of world
+
+// The finger in the socket on this side of the hand.
+spec fn World.leg(self, direction: Direction) -> Kind? {
+  match direction {
+    :north => @fingers.at(:socket(:north))
+    :west => @fingers.at(:socket(:west))
+    :east => @fingers.at(:socket(:east))
+    :south => @fingers.at(:socket(:south))
+  }
+}
+
+spec fn World.has_stiff_thumb(self) -> Bool { @fingers.at(:socket(:thumb)) == :stiff }
+
+spec fn World.has_sweeper_on(self, spot: Spot) -> Bool {
+  any sweeper in @sweepers { sweeper.spot == spot }
+}
+
+// The hand, or a loose finger in the hand's room, is on one of this circuit's switches.
+spec fn World.is_held(self, circuit: Circuit) -> Bool {
+  @tile(@spot) == :switch(circuit) or any finger in @fingers.list {
+    finger.place is :ground(spot) and spot.room == @spot.room and @tile(spot) == :switch(circuit)
+  }
+}
+
+// Ground that any finger can crawl onto just now, and the only kind that a leap can land on.
+spec fn World.is_clear(self, spot: Spot) -> Bool {
+  not @has_sweeper_on(spot) and match @tile(spot) {
+    :floor | :grating | :belt(_) | :switch(_) | :exit => true
+    :door(circuit) => @is_held(circuit) or spot == @spot or @fingers.at(:ground(spot)) is not none
+    :wall | :pit | :steel | :ladder | :tunnel(_) | :lever => false
+  }
+}
+
+// The next square in this direction has this tile, and no sweeper.
+spec fn World.faces(self, direction: Direction, tile: Tile) -> Bool {
+  @tile(@spot.next(direction)) == tile and not @has_sweeper_on(@spot.next(direction))
+}
+
+spec fn World.may_crawl(self, direction: Direction) -> Bool {
+  @leg(direction) is not none and @is_clear(@spot.next(direction))
+}
+
+spec fn World.may_climb(self, direction: Direction) -> Bool {
+  (@faces(direction, :steel) and @leg(direction) == :magnetic)
+    or (@faces(direction, :ladder) and @leg(direction) is not none and @has_stiff_thumb())
+}
+
+spec fn World.may_leap(self, direction: Direction) -> Bool {
+  @faces(direction, :pit)
+    and @leg(direction) == :springy
+    and @is_clear(@spot.next(direction).next(direction))
+}
+
+spec fn World.may_pull(self, direction: Direction) -> Bool {
+  @faces(direction, :lever) and @leg(direction) is not none and @has_stiff_thumb()
+}
+
+// A claim can't make a call that edits the world, so it makes the call on a copy.
+pub fn World.after_wait(self) -> World {
+  var after = copy self
+  after.wait()
+  after
+}
