@@ -4,8 +4,9 @@
 - The spec doesn't say where fingers can be rearranged. If that were possible everywhere, one finger
   would do for every direction, so the hand has to be on steady ground: floor, a switch or a doorway.
 - It doesn't say whether a swap is a step. Here it isn't, so the machines wait while the player thinks.
-- "Unable to move" is taken to mean that no step would end with the hand on another square just then,
-  whether it lacks a finger, something is in the way, or a machine would put it straight back.
+- "Unable to move" is taken to mean that no crawl, climb or leap would end with the hand on another
+  square just then, whether it lacks a finger, something is in the way, or a machine would put it
+  straight back. Pulling a lever or waiting doesn't count, even if a sweeper would shove the hand.
 
 ## Rules that must always hold
 1. Each finger is in exactly one socket or one place in the factory. None is lost, copied or changed,

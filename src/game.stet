@@ -11,6 +11,14 @@ pub type Game {
   // The swap that the player is being warned about.
   pub readonly risky_swap: Swap? = none,
 }
+  // The swap that the player is asked about can still be made.
+  claim if @risky_swap is some(swap) { @world.refusal(swap) is none }
+
+  // Only a yes, or going back to an earlier moment, can refit the hand so that it can't move.
+  // `advance` is private, and its callers answer for what they give it.
+  claim every method except [confirm_swap, undo, restart_room, advance] {
+    @world.fingers.hand() == (old @world).fingers.hand() or @world.can_move()
+  }
 
 pub fn Game.new(take world: World) -> Game { Game { world } }
 
@@ -48,6 +56,15 @@ pub fn Game.swap(edit self, swap: Swap) {
     @world.finger_in(swap.first) == (old @world).finger_in(swap.second)
   }
 
+  // The warning comes just when it's true, and a safe swap is made with nothing else changed.
+  claim if (old @world).after_swap(swap) returns after {
+    if after.can_move() {
+      @risky_swap is none and identical(@world, after)
+    } else {
+      @risky_swap == swap
+    }
+  }
+
   // Nothing has happened yet when the warning appears.
   claim if @risky_swap is some(held) { held == swap and identical(@world, old @world) }
 
@@ -58,7 +75,10 @@ pub fn Game.swap(edit self, swap: Swap) {
 }
 
 pub fn Game.confirm_swap(edit self) {
+  // A yes makes the swap that was warned about, once, and does nothing if there's no warning.
+  claim if old @risky_swap is some(held) { identical(@world, (old @world).after_swap(held)) }
   claim if old @risky_swap is none { identical(@world, old @world) }
+  claim @risky_swap is none
 
   swap = @risky_swap else return
   var after = copy @world
@@ -66,7 +86,11 @@ pub fn Game.confirm_swap(edit self) {
   @advance(after)
 }
 
-pub fn Game.cancel_swap(edit self) { @risky_swap = none }
+pub fn Game.cancel_swap(edit self) {
+  claim identical(self, Game { ..old self, risky_swap: none })
+
+  @risky_swap = none
+}
 
 // Returns false if there's nothing to undo.
 pub fn Game.undo(edit self) -> Bool {

@@ -36,6 +36,20 @@ test "facing a belt that only brings the hand back is no way to move" {
   expect game.risky_swap is not none
 }
 
+test "pulling a lever is no way to move, even if a sweeper would shove the hand meanwhile" {
+  room = Room {
+    plan: ["#L#", ".@."],
+    sweepers: if each(false, true) { [(:east, 0, 1)] } else { [] },
+  }
+
+  var game = Game.new(World.new([room], Hand { east: :stiff, thumb: :stiff }))
+  game.swap(Swap { first: from_east, second: :socket(:north) })
+  expect game.risky_swap is not none
+
+  game.confirm_swap()
+  expect game.step(:north) == :pull
+}
+
 test "a warning lapses at a no, or at a step" {
   var game = Game.new(one_room(["@.."], Hand { east: :stiff }))
   game.swap(Swap { first: from_east, second: :floor })

@@ -40,8 +40,7 @@ fn check_places(world: World) {
 fn can_leave_square(world: World) -> Bool {
   Direction.all.any(direction => {
     var trial = copy world
-    _ = trial.step(direction)
-    trial.spot != world.spot
+    trial.step(direction) != :pull and trial.spot != world.spot
   })
 }
 

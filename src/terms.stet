@@ -59,9 +59,25 @@ spec fn World.may_pull(self, direction: Direction) -> Bool {
   @faces(direction, :lever) and @leg(direction) is not none and @has_stiff_thumb()
 }
 
-// A claim can't make a call that edits the world, so it makes the call on a copy.
+pub spec fn World.may_travel(self, direction: Direction) -> Bool {
+  @may_crawl(direction) or @may_climb(direction) or @may_leap(direction)
+}
+
+// A claim can't make a call that edits the world, so these make the call on a copy.
+pub fn World.after_step(self, direction: Direction) -> World {
+  var after = copy self
+  _ = after.step(direction)
+  after
+}
+
 pub fn World.after_wait(self) -> World {
   var after = copy self
   after.wait()
+  after
+}
+
+pub fn World.after_swap(self, swap: Swap) -> World {
+  var after = copy self
+  after.swap(swap)
   after
 }

@@ -4,6 +4,7 @@ import extra/tui { Key, Style }
 import ./app { App }
 import ./board
 import ./ending
+import ./game { Game }
 import ./grid { Direction }
 import ./hand_panel
 import ./legend
@@ -27,6 +28,9 @@ table arrow_key(direction: Direction) -> Key {
 
 // This runs again after every key, so the state changes only inside a handler.
 pub fn show(edit app: App) {
+  // A swap that was held back is only ever made in answer to the y key.
+  claim before Game.confirm_swap(_) { last ui.is_pressed(key) returned true and key == :char('y') }
+
   ui.with_size((columns, rows) => {
     if columns < screen_width or rows < screen_height {
       ui.text(

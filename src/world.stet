@@ -100,7 +100,21 @@ pub fn World.move(self, direction: Direction) -> Move {
   @fingers.hand().move(direction, @terrain(ahead), @terrain(ahead.next(direction)))
 }
 
-pub fn World.can_move(self) -> Bool { Direction.all.any(direction => @gets_away(direction)) }
+pub fn World.can_move(self) -> Bool {
+  // Some crawl, climb or leap ends on another square, once the machines have had their turn.
+  claim if every direction: Direction { @after_step(direction) returns _ } {
+    result == any direction: Direction {
+      @may_travel(direction) and @after_step(direction).spot != @spot
+    }
+  }
+
+  // Whatever the machines do, a hand that can only pull a lever or wait for a ride can't move.
+  claim if result {
+    any direction: Direction { @may_travel(direction) }
+  }
+
+  Direction.all.any(direction => @gets_away(direction))
+}
 
 // A step doesn't count if a belt or a sweeper puts the hand straight back.
 fn World.gets_away(self, direction: Direction) -> Bool {
