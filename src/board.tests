@@ -1,0 +1,149 @@
+// Each picture is checked against what then happens in the world, where there's something to try.
+import ./cells { Cells }
+import ./helpers { all_hands, at, one_room, whole_hand }
+import ./room { Room }
+import ./world { Swap }
+
+fn drawn(world: World) -> Cells {
+  var frame = Frame.new((width, height))
+  draw(edit frame, world)
+  Cells(frame)
+}
+
+// A square's two lines, with a bar between them.
+fn picture(world: World, x: Int, y: Int) -> Text {
+  shown = drawn(world)
+  "{shown.text(4 * x, 2 * y, 4)}|{shown.text(4 * x, 2 * y + 1, 4)}"
+}
+
+test "each kind of square has its own picture, in its own place" {
+  (symbol, expected) = each(
+    ("#", "░░░░|▄▄▄▄"),
+    (".", "    |   ."),
+    (":", "┼┼┼┼|┼┼┼┼"),
+    ("O", "▛▀▀▜|▙▄▄▟"),
+    ("M", "o══o|o══o"),
+    ("H", "╟──╢|╟──╢"),
+    ("^", " ▲▲ | ▲▲ "),
+    ("<", " ◄◄ | ◄◄ "),
+    (">", " ►► | ►► "),
+    ("v", " ▼▼ | ▼▼ "),
+    ("(", "████| ◄◄ "),
+    (")", "████| ►► "),
+    ("L", "  /o|▐██▌"),
+    ("a", "╭AA╮|╰──╯"),
+    ("b", "╭BB╮|╰──╯"),
+    ("A", "█AA█|████"),
+    ("B", "█BB█|████"),
+    ("X", "ARM!| ×5 "),
+  )
+  world = one_room(["@#", "##{symbol}", "##."], whole_hand)
+  expect picture(world, 2, 1) == expected
+  expect picture(world, 1, 1) == "░░░░|░░░░"
+}
+
+test "an exit shows how many fingers it takes" {
+  rooms = [Room { plan: ["@X"], fingers_needed: 3 }, Room { plan: ["@X"] }]
+  expect picture(World.new(rooms, whole_hand), 1, 0) == "EXIT| ×3 "
+}
+
+test "a door is drawn open just when the hand can go through" {
+  (plan, held, door) =
+    each(("@aA", true, "A"), ("@bB", true, "B"), ("@aB", false, "B"), ("@.A", false, "A"))
+  start = one_room([plan, "#."], whole_hand)
+  expect picture(start, 2, 0) == "█{door}{door}█|████"
+
+  on_switch = start.after_step(:east)
+  expect (on_switch.after_step(:east).spot == at(2, 0)) == held
+  expected = if held { "┌  ┐|└  ┘" } else { "█{door}{door}█|████" }
+  expect picture(on_switch, 2, 0) == expected
+
+  // It shuts behind the hand, unless a finger stays on the switch.
+  expect picture(on_switch.after_step(:south), 2, 0) == "█{door}{door}█|████"
+  weighted = on_switch.after_swap(Swap { first: :socket(:thumb), second: :floor })
+  expect picture(weighted.after_step(:south), 2, 0) == expected
+}
+
+test "a belt's arrows point to where it takes a finger, whichever way the lever is" {
+  // The belt in the middle has a finger on it, so its twin in the corner is the one to look at.
+  belt = each("^", "<", ">", "v", "(", ")")
+  room = Room { plan: ["{belt}.#", ".{belt}.", "#.#", "L@"], riders: [(:springy, 1, 1)] }
+  start = World.new([room], whole_hand)
+  (world, lever) = each((start.after_wait(), "  /o|▐██▌"), (start.after_step(:west), "o\\  |▐██▌"))
+  expect picture(world, 0, 3) == lever
+
+  for (arrows, x, y) in [(" ▲▲ ", 1, 0), (" ◄◄ ", 0, 1), (" ►► ", 2, 1), (" ▼▼ ", 1, 2)] {
+    top = if belt is "(" | ")" { "████" } else { arrows }
+    has_arrived = world.fingers.at(:ground(at(x, y))) == :springy
+    expect (picture(world, 0, 0) == "{top}|{arrows}") == has_arrived
+  }
+
+  expect world.fingers.at(:ground(at(1, 1))) is none
+}
+
+test "a loose finger is drawn as the kind that the hand then picks up" {
+  (symbol, kind, expected) = each(
+    ("m", Kind.magnetic, "o━━C|mag "),
+    ("s", Kind.springy, "oWW━|spr "),
+    ("t", Kind.stiff, "o━━━|stf "),
+  )
+  world = one_room(["@{symbol}"], Hand { east: :stiff })
+  expect picture(world, 1, 0) == expected and drawn(world).style(4, 0).color == color_of(kind)
+
+  fitted = world.after_step(:east).after_swap(Swap { first: :floor, second: :socket(:west) })
+  expect fitted.fingers.hand().west == kind
+  expect picture(fitted.after_step(:west), 1, 0) == "    |   ."
+}
+
+test "a sweeper's brush faces the way that it drives" {
+  (heading, x, y, expected) = each(
+    (Direction.north, 1, 0, "▒▒▒▒|█▲▲█"),
+    (Direction.west, 0, 1, "▒◄██|▒◄██"),
+    (Direction.east, 2, 1, "██►▒|██►▒"),
+    (Direction.south, 1, 2, "█▼▼█|▒▒▒▒"),
+  )
+  room = Room { plan: ["@..", "...", "..."], sweepers: [(heading, 1, 1)] }
+  world = World.new([room], whole_hand)
+  expect picture(world, 1, 1) == expected
+  expect picture(world.after_wait(), x, y) == expected
+  expect picture(world.after_wait(), 1, 1) == "    |   ."
+}
+
+// The color of half a cell. The hand is four cells wide, and four of these halves tall.
+fn half_cell(shown: Cells, column: Int, half: Int) -> Color {
+  style = shown.style(column, half / 2)
+  is_inked = shown.text(column, half / 2, 1) == if half % 2 == 0 { "▀" } else { "▄" }
+  if is_inked { style.color } else { style.background }
+}
+
+test "the hand shows each finger's color on that finger's side" {
+  for hand in all_hands() {
+    var frame = Frame.new((4, 2))
+    draw_square(edit frame, 0, 0, one_room(["@"], hand), at(0, 0))
+    shown = Cells(frame)
+    expected = [".nnt", "wppe", "wppe", ".ss."]
+    for half, parts in expected {
+      for column, part in parts.bytes {
+        finger = match part {
+          'n' => hand.north
+          'w' => hand.west
+          'e' => hand.east
+          's' => hand.south
+          't' => hand.thumb
+          else => none
+        }
+
+        behind = if part == 'p' { palm_color } else { floor_color }
+        expect half_cell(shown, column, half) == (finger.map(kind => color_of(kind)) else behind)
+      }
+    }
+  }
+}
+
+test "the colors tell the fingers, the palm and the circuits apart" {
+  expect Set.of(Kind.all.map(kind => color_of(kind)) + [palm_color, floor_color]).size == 5
+
+  shown = drawn(one_room(["aAbB@"], whole_hand))
+  expect shown.style(0, 0) == shown.style(4, 0) and shown.style(8, 0) == shown.style(12, 0)
+  expect shown.style(0, 0) != shown.style(8, 0)
+}
