@@ -2,7 +2,7 @@
 import ./game { Game }
 import ./grid { Direction }
 import ./words
-import ./world { Slot, Swap, World }
+import ./world { Slot, Swap, World, stands_still }
 
 pub type Dialog = help | quit
 
@@ -14,6 +14,10 @@ pub type App {
   pub readonly notice: Text? = none,
   pub readonly dialog: Dialog? = none,
 }
+  // Time passes only at a step or a wait, and only goes back at an undo or a restart.
+  claim every method except [step, wait, undo, restart_room] {
+    stands_still((old @game).world, @game.world)
+  }
 
 pub fn App.new(take world: World) -> App { App { game: Game.new(world) } }
 

@@ -33,6 +33,9 @@ fn Game.advance(edit self, take after: World) {
 }
 
 pub fn Game.step(edit self, direction: Direction) -> Move {
+  claim result == (old @world).move(direction)
+  claim if (old @world).after_step(direction) returns after { identical(@world, after) }
+
   var after = copy @world
   move = after.step(direction)
   @advance(after)
@@ -40,6 +43,8 @@ pub fn Game.step(edit self, direction: Direction) -> Move {
 }
 
 pub fn Game.wait(edit self) {
+  claim if (old @world).after_wait() returns after { identical(@world, after) }
+
   var after = copy @world
   after.wait()
   @advance(after)

@@ -28,11 +28,33 @@ pub fn World.next_ride(self) -> Spot? {
 }
 
 fn World.run_belts(edit self) {
+  // A belt takes the hand one square, just when that square is clear.
+  claim if (old self).belt_end(old @spot) is some(next) and (old self).is_clear(next) {
+    @spot == next
+  } else {
+    @spot == old @spot
+  }
+
+  claim identical(self, World { ..old self, spot: @spot, fingers: @fingers })
+  claim moves_fingers_safely(old self, self)
+
+  // A finger goes one square along its own belt, or stays where it is.
+  claim rides_once(old self, self, [])
+
   if @next_ride() is some(next) { @spot = next }
 
   // A finger may be waiting for the one ahead of it, so keep going until none of the rest can move.
   var riders = @loose_spots()
   while riders.find_where(spot => @can_ride(spot)) is some(index) {
+    invariant moves_fingers_safely(old self, self) and rides_once(old self, self, riders)
+    invariant every spot in riders {
+      spot.room == @spot.room and @fingers.at(:ground(spot)) is not none
+    }
+
+    invariant every i in 0..riders.size {
+      every j in 0..riders.size { i == j or riders[i] != riders[j] }
+    }
+
     from = riders.remove(index)
     if @downstream(from) is some(to) { @fingers.exchange(:ground(from), :ground(to)) }
   }
@@ -55,6 +77,20 @@ pub fn World.sweeper_at(self, spot: Spot) -> Sweeper? {
 
 // A sweeper drives straight on, and shoves what's in its way. If it can't, it turns around.
 fn World.run_sweeper(edit self, index: Size) {
+  // It either drives on one square or turns around, and no other sweeper moves.
+  claim {
+    was = (old @sweepers)[index]
+    driven = Sweeper { ..was, spot: was.spot.next(was.heading) }
+    turned = Sweeper { ..was, heading: opposite(was.heading) }
+    @sweepers == (old @sweepers).with_item_at(index, driven)
+      or @sweepers == (old @sweepers).with_item_at(index, turned)
+  }
+
+  // It only shoves the hand onto clear ground.
+  claim @spot == old @spot or (old self).is_clear(@spot)
+  claim identical(self, World { ..old self, spot: @spot, fingers: @fingers, sweepers: @sweepers })
+  claim moves_fingers_safely(old self, self)
+
   heading = @sweepers[index].heading
   ahead = @sweepers[index].spot.next(heading)
   beyond = ahead.next(heading)

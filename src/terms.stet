@@ -63,6 +63,49 @@ pub spec fn World.may_travel(self, direction: Direction) -> Bool {
   @may_crawl(direction) or @may_climb(direction) or @may_leap(direction)
 }
 
+// The square that a belt or a tunnel on this one is running toward.
+spec fn World.belt_end(self, spot: Spot) -> Spot? {
+  match @tile(spot) {
+    :belt(built) | :tunnel(built) => spot.next(if @is_reversed { opposite(built) } else { built })
+    else => none
+  }
+}
+
+// A finger that has moved was loose in the hand's room, and is still there, on floor, a switch, a
+// belt or a tunnel.
+spec fn moves_fingers_safely(before: World, after: World) -> Bool {
+  after.fingers.list.size == before.fingers.list.size and every i in 0..before.fingers.list.size {
+    was = before.fingers.list[i].place
+    now = after.fingers.list[i].place
+    now == was
+      or (was is :ground(from)
+        and now is :ground(to)
+        and from.room == before.spot.room
+        and to.room == before.spot.room
+        and before.tile(to) is :floor | :switch(_) | :belt(_) | :tunnel(_))
+  }
+}
+
+// A finger that has moved went one square along its belt, and isn't waiting for another ride.
+spec fn rides_once(before: World, after: World, waiting: [Spot]) -> Bool {
+  after.fingers.list.size == before.fingers.list.size and every i in 0..before.fingers.list.size {
+    was = before.fingers.list[i].place
+    now = after.fingers.list[i].place
+    now == was
+      or (was is :ground(from)
+        and now is :ground(to)
+        and before.belt_end(from) == to
+        and not waiting.has(to))
+  }
+}
+
+// Nothing differs but what's in the sockets, and on the square under the hand.
+pub spec fn stands_still(before: World, after: World) -> Bool {
+  identical(after, World { ..before, fingers: after.fingers }) and every spot: Spot {
+    spot == before.spot or after.fingers.at(:ground(spot)) == before.fingers.at(:ground(spot))
+  }
+}
+
 // A claim can't make a call that edits the world, so these make the call on a copy.
 pub fn World.after_step(self, direction: Direction) -> World {
   var after = copy self

@@ -33,6 +33,9 @@ pub type World {
   // The hand is never inside a wall, a lever or a tunnel, or over a pit.
   claim @spot.room < @rooms.size and can_hold_hand(@rooms[@spot.room].tile(@spot.x, @spot.y))
 
+  // Only the hand's room has sweepers at work.
+  claim every sweeper in @sweepers { sweeper.spot.room == @spot.room }
+
   // Nothing that happens in the factory loses a finger, adds one or changes its kind.
   claim every method { are_same_fingers((old self).fingers.list, @fingers.list) }
 
@@ -161,6 +164,14 @@ pub fn World.step(edit self, direction: Direction) -> Move {
 pub fn World.wait(edit self) {
   // No machine takes a fitted finger, or fits a loose one.
   claim @fingers.hand() == (old @fingers).hand()
+  claim moves_fingers_safely(old self, self)
+
+  // The belts have one turn, and then each sweeper has one.
+  claim World.run_belts.calls.size == 1
+  claim World.run_sweeper.calls.size == (old @sweepers).size
+  claim before World.run_sweeper(_, index) {
+    World.run_belts called and index == World.run_sweeper.calls.size
+  }
 
   @run_belts()
   for index in 0..@sweepers.size { @run_sweeper(index) }
@@ -222,6 +233,13 @@ pub fn World.swap(edit self, swap: Swap) {
   claim if succeeds {
     @finger_in(swap.first) == (old self).finger_in(swap.second)
       and @finger_in(swap.second) == (old self).finger_in(swap.first)
+  }
+
+  // Every other finger stays where it is, even on a belt.
+  claim every place: Place {
+    if place != @place(swap.first) and place != @place(swap.second) {
+      @fingers.at(place) == (old @fingers).at(place)
+    }
   }
 
   if @refusal(swap) is some(reason) { fail reason }
