@@ -63,6 +63,37 @@ pub spec fn World.may_travel(self, direction: Direction) -> Bool {
   @may_crawl(direction) or @may_climb(direction) or @may_leap(direction)
 }
 
+spec fn World.content(self, slot: Slot) -> Kind? {
+  match slot {
+    :socket(socket) => @fingers.at(:socket(socket))
+    :floor => @fingers.at(:ground(@spot))
+  }
+}
+
+spec fn World.may_swap(self, swap: Swap) -> Bool {
+  first = @content(swap.first)
+  second = @content(swap.second)
+  not @is_home and first != second and match @tile(@spot) {
+    :floor | :switch(_) => true
+    :door(_) => (swap.first != :floor or second is none or second == :stiff)
+      and (swap.second != :floor or first is none or first == :stiff)
+    else => false
+  }
+}
+
+spec fn World.is_at_arm(self) -> Bool { @spot.room == @rooms.size - 1 and @tile(@spot) == :exit }
+
+spec fn World.has_five_fingers(self) -> Bool {
+  every socket: Socket { @fingers.at(:socket(socket)) is not none }
+}
+
+spec fn World.may_leave(self) -> Bool {
+  @spot.room < @rooms.size - 1
+    and @tile(@spot) == :exit
+    and Socket.all.count(socket => @fingers.at(:socket(socket)) is not none)
+      >= @rooms[@spot.room].fingers_needed
+}
+
 // The square that a belt or a tunnel on this one is running toward.
 spec fn World.belt_end(self, spot: Spot) -> Spot? {
   match @tile(spot) {

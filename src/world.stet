@@ -173,6 +173,11 @@ pub fn World.wait(edit self) {
     World.run_belts called and index == World.run_sweeper.calls.size
   }
 
+  // The exit is checked last, so a machine can deliver the hand to it.
+  claim if @is_at_arm() and @has_five_fingers() { @is_home }
+  claim World.leave_if_able.calls.size == 1
+  claim before World.leave_if_able(_) { World.run_sweeper.calls.size == (old @sweepers).size }
+
   @run_belts()
   for index in 0..@sweepers.size { @run_sweeper(index) }
   @leave_if_able()
@@ -183,6 +188,19 @@ pub fn World.fingers_needed(self) -> Size {
 }
 
 fn World.leave_if_able(edit self) {
+  // The arm takes a whole hand that has reached it, and the game can't be won anywhere else.
+  claim @is_home == (old @is_home or ((old self).is_at_arm() and @has_five_fingers()))
+
+  // Any other exit leads, with enough fingers, to the next room as it was built.
+  claim if (old self).may_leave() {
+    next = (old @spot).room + 1
+    @spot == @rooms[next].entrance(next)
+      and @sweepers == @rooms[next].parked_sweepers(next)
+      and not @is_reversed
+  } else {
+    identical(self, World { ..old self, is_home: @is_home })
+  }
+
   if @tile(@spot) != :exit or @fingers.fitted_count() < @fingers_needed() { return }
 
   if @is_in_last_room() {
@@ -202,7 +220,11 @@ pub fn World.place(self, slot: Slot) -> Place {
   }
 }
 
-pub fn World.finger_in(self, slot: Slot) -> Kind? { @fingers.at(@place(slot)) }
+pub fn World.finger_in(self, slot: Slot) -> Kind? {
+  claim result == @content(slot)
+
+  @fingers.at(@place(slot))
+}
 
 // Anywhere else, the hand needs its fingers to hold on.
 pub fn World.is_steady(self) -> Bool {
@@ -210,6 +232,10 @@ pub fn World.is_steady(self) -> Bool {
 }
 
 pub fn World.refusal(self, swap: Swap) -> Refusal? {
+  // A swap is allowed just when the hand is steady, it changes something, and no door would crush
+  // the finger that it puts down.
+  claim (result is none) == @may_swap(swap)
+
   if not @is_steady() { return :unsteady }
   if @finger_in(swap.first) == @finger_in(swap.second) { return :no_change }
   if @tile(@spot) is :door(_) and @put_down_by(swap) is some(kind) and kind != :stiff {
