@@ -14,6 +14,10 @@ pub table opposite(direction: Direction) -> Direction {
   :south => :north
 }
 
+pub proof fn opposite_turns_around(direction: Direction) {
+  claim opposite(direction).dx == -direction.dx and opposite(direction).dy == -direction.dy
+}
+
 // A square of the factory. Rooms don't touch, so a square's neighbors are in its own room.
 pub data Spot { room: Size, x: Int, y: Int }
 

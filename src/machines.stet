@@ -38,8 +38,13 @@ fn World.run_belts(edit self) {
   claim identical(self, World { ..old self, spot: @spot, fingers: @fingers })
   claim moves_fingers_safely(old self, self)
 
-  // A finger goes one square along its own belt, or stays where it is.
+  // A finger goes one square along its own belt, and only stays if there's no room for it there.
   claim rides_once(old self, self, [])
+  claim every i in 0..@fingers.list.size {
+    if stayed_on(old self, self, i) is some(spot) and @belt_end(spot) is some(end) {
+      not @is_free_for_finger(end)
+    }
+  }
 
   if @next_ride() is some(next) { @spot = next }
 
@@ -47,6 +52,10 @@ fn World.run_belts(edit self) {
   var riders = @loose_spots()
   while riders.find_where(spot => @can_ride(spot)) is some(index) {
     invariant moves_fingers_safely(old self, self) and rides_once(old self, self, riders)
+    invariant every i in 0..@fingers.list.size {
+      if stayed_on(old self, self, i) is some(spot) { riders.has(spot) }
+    }
+
     invariant every spot in riders {
       spot.room == @spot.room and @fingers.at(:ground(spot)) is not none
     }
@@ -77,13 +86,22 @@ pub fn World.sweeper_at(self, spot: Spot) -> Sweeper? {
 
 // A sweeper drives straight on, and shoves what's in its way. If it can't, it turns around.
 fn World.run_sweeper(edit self, index: Size) {
-  // It either drives on one square or turns around, and no other sweeper moves.
-  claim {
-    was = (old @sweepers)[index]
-    driven = Sweeper { ..was, spot: was.spot.next(was.heading) }
+  spec was = (old @sweepers)[index]
+  spec front = was.spot.next(was.heading)
+
+  // Only this sweeper moves. It takes the hand and a finger that are in front of it one square on.
+  claim if (old self).may_drive(was) {
+    @sweepers == (old @sweepers).with_item_at(index, Sweeper { ..was, spot: front })
+      and @spot == (if old @spot == front { front.next(was.heading) } else { old @spot })
+      and @fingers.at(:ground(front)) is none
+      and if (old @fingers).at(:ground(front)) is some(kind) {
+        @fingers.at(:ground(front.next(was.heading))) == kind
+      } else {
+        identical(@fingers, old @fingers)
+      }
+  } else {
     turned = Sweeper { ..was, heading: opposite(was.heading) }
-    @sweepers == (old @sweepers).with_item_at(index, driven)
-      or @sweepers == (old @sweepers).with_item_at(index, turned)
+    identical(self, World { ..old self, sweepers: (old @sweepers).with_item_at(index, turned) })
   }
 
   // It only shoves the hand onto clear ground.

@@ -102,6 +102,21 @@ spec fn World.belt_end(self, spot: Spot) -> Spot? {
   }
 }
 
+spec fn World.is_free_for_finger(self, spot: Spot) -> Bool {
+  @tile(spot) is :floor | :switch(_) | :belt(_) | :tunnel(_)
+    and not @has_sweeper_on(spot)
+    and @fingers.at(:ground(spot)) is none
+}
+
+// The sweeper has floor or grating in front of it, and there's room beyond for whatever is on that.
+spec fn World.may_drive(self, sweeper: Sweeper) -> Bool {
+  front = sweeper.spot.next(sweeper.heading)
+  @tile(front) is :floor | :grating
+    and not @has_sweeper_on(front)
+    and (front != @spot or @is_clear(front.next(sweeper.heading)))
+    and (@fingers.at(:ground(front)) is none or @is_free_for_finger(front.next(sweeper.heading)))
+}
+
 // A finger that has moved was loose in the hand's room, and is still there, on floor, a switch, a
 // belt or a tunnel.
 spec fn moves_fingers_safely(before: World, after: World) -> Bool {
@@ -127,6 +142,16 @@ spec fn rides_once(before: World, after: World, waiting: [Spot]) -> Bool {
         and now is :ground(to)
         and before.belt_end(from) == to
         and not waiting.has(to))
+  }
+}
+
+// The square of the hand's room that this finger has been lying on all along, if any.
+spec fn stayed_on(before: World, after: World, index: Int) -> Spot? {
+  :ground(spot) = after.fingers.list[index].place else return none
+  if spot.room == after.spot.room and before.fingers.list[index].place == :ground(spot) {
+    spot
+  } else {
+    none
   }
 }
 

@@ -36,6 +36,9 @@ pub type World {
   // Only the hand's room has sweepers at work.
   claim every sweeper in @sweepers { sweeper.spot.room == @spot.room }
 
+  // The rooms stay as they were built.
+  claim every method { identical(@rooms, old @rooms) }
+
   // Nothing that happens in the factory loses a finger, adds one or changes its kind.
   claim every method { are_same_fingers((old self).fingers.list, @fingers.list) }
 
@@ -165,6 +168,9 @@ pub fn World.wait(edit self) {
   // No machine takes a fitted finger, or fits a loose one.
   claim @fingers.hand() == (old @fingers).hand()
   claim moves_fingers_safely(old self, self)
+
+  // Only the hand throws a lever.
+  claim if @spot.room == (old @spot).room { @is_reversed == old @is_reversed }
 
   // The belts have one turn, and then each sweeper has one.
   claim World.run_belts.calls.size == 1
