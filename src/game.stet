@@ -14,6 +14,11 @@ pub type Game {
   // The swap that the player is asked about can still be made.
   claim if @risky_swap is some(swap) { @world.refusal(swap) is none }
 
+  // Every change can be undone, and nothing else is kept for undo.
+  claim every method except [undo] {
+    if @world == old @world { @past == old @past } else { @past == old @past + [old @world] }
+  }
+
   // Only a yes, or going back to an earlier moment, can refit the hand so that it can't move.
   // `advance` is private, and its callers answer for what they give it.
   claim every method except [confirm_swap, undo, restart_room, advance] {
@@ -99,6 +104,9 @@ pub fn Game.cancel_swap(edit self) {
 
 // Returns false if there's nothing to undo.
 pub fn Game.undo(edit self) -> Bool {
+  claim result == ((old @past).size > 0)
+  claim if result { @past + [@world] == old @past } else { identical(@world, old @world) }
+
   @risky_swap = none
   @world = @past.pop() else return false
   true
@@ -106,6 +114,14 @@ pub fn Game.undo(edit self) -> Bool {
 
 // Goes back to when the hand entered this room. That counts as a move, so it can be undone too.
 pub fn Game.restart_room(edit self) {
+  // It's the earliest moment in this room, so a restart never costs the player an earlier room.
+  claim @world.spot.room == (old @world).spot.room
+  claim if (old @past).find_where(world => world.spot.room == @world.spot.room) is some(first) {
+    @world == (old @past)[first]
+  } else {
+    @world == old @world
+  }
+
   entered = @past.first_where(world => world.spot.room == @world.spot.room) else @world
   @advance(entered)
 }
