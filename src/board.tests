@@ -42,6 +42,15 @@ test "each kind of square has its own picture, in its own place" {
   expect picture(world, 1, 1) == "░░░░|░░░░"
 }
 
+test "the board shows the hand's own room, out to its far corner" {
+  far_corner = "{"#".repeat(room_columns - 1)}s"
+  plan = ["M@"] + List.filled(room_rows - 2, Text("#")) + [far_corner]
+  world = World.new([Room { plan: ["@X"] }, Room { plan }], whole_hand).after_step(:east)
+  expect picture(world, 0, 0) == "o══o|o══o"
+  expect picture(world, room_columns - 1, room_rows - 1) == "oWW━|spr "
+  expect drawn(world).style(5, 0).color == palm_color
+}
+
 test "an exit shows how many fingers it takes" {
   rooms = [Room { plan: ["@X"], fingers_needed: 3 }, Room { plan: ["@X"] }]
   expect picture(World.new(rooms, whole_hand), 1, 0) == "EXIT| ×3 "

@@ -1,9 +1,10 @@
 // A Session runs the view with no terminal.
 import extra/tui { Frame }
+import ./cells { Cells }
 import ./factory
 import ./hand { Hand }
 import ./helpers { one_room, whole_hand }
-import ./walkthrough { arriving_in }
+import ./walkthrough { arriving_in, keys_for, solutions }
 
 const up = "\x1b[A"
 const down = "\x1b[B"
@@ -35,6 +36,55 @@ test "the first screen shows the room, the story and the moves" {
 test "a blocked move says why" {
   expect screen_after(corridor(), [up]).contains("no finger in the north socket")
   expect screen_after(corridor(), ["d", down]).contains("no finger in the south socket")
+}
+
+test "each reason for a blocked move has its own explanation" {
+  (plan, explanation) = each(
+    ("@M", "Only a magnetic finger in the east socket"),
+    ("@O.", "Only a springy finger in the east socket"),
+    ("@H", "a stiff thumb, and a finger in the east socket"),
+    ("@A", "That door is shut."),
+    ("@#", "Something is in the way."),
+  )
+  expect screen_after(one_room([plan], Hand { east: :stiff }), [right]).contains(explanation)
+  expect screen_after(one_room(["@OM"], Hand { east: :springy }), [right])
+    .contains("no clear ground")
+}
+
+test "a refused swap says why" {
+  expect screen_after(corridor(), ["ws"]).contains("would change nothing")
+  doorway = one_room(["@aA."], Hand { east: :stiff, thumb: :springy })
+  expect screen_after(doorway, [right, right, "ef"]).contains("would crush that finger")
+}
+
+// The part of the screen at this column and row is the same as this drawing.
+fn shows(screen: Cells, column: Int, row: Int, drawing: Frame) -> Bool {
+  expected = Cells(drawing)
+  every y in 0..drawing.rows {
+    screen.text(column, row + y, drawing.columns) == expected.text(0, y, drawing.columns)
+  }
+}
+
+test "after each key of the walkthrough, the board and the panel show the world as it is now" {
+  set_time_limit(120s)
+  room = each(0..solutions.size)
+  var app = App.new(arriving_in(room)), session = ui.Session.new((80, 24))
+  _ = render(edit session, edit app)
+  for symbol in solutions[room].replace(" ", "").chars {
+    session.send_keys(keys_for("{symbol}"))
+    screen = Cells(render(edit session, edit app))
+    world = app.game.world
+    if world.is_home { break }
+
+    var room_drawing = Frame.new((board.width, board.height))
+    var hand_drawing = Frame.new((24, board.height))
+    board.draw(edit room_drawing, world)
+    hand_panel.draw(edit hand_drawing, world, app.picked)
+    expect shows(screen, 1, 1, room_drawing) and shows(screen, board.width + 3, 1, hand_drawing)
+    expect screen.text(0, 0, board.width).contains("{world.spot.room + 1}/8  {world.room().name}")
+  }
+
+  expect app.game.world == arriving_in(room + 1)
 }
 
 test "two keys make a swap, and the moves follow it" {
@@ -105,6 +155,17 @@ test "q asks before it quits" {
   session.send_keys(keys)
   _ = render(edit session, edit app)
   expect session.has_quit() == has_quit
+}
+
+test "a window that's too small pauses the game, and only takes q" {
+  var app = App.new(corridor()), session = ui.Session.new(each((79, 24), (80, 23)))
+  session.send_keys("{right} day")
+  expect render(edit session, edit app).text().contains("Enlarge the window")
+  expect app.game.world == corridor() and not session.has_quit()
+
+  session.send_keys("q")
+  _ = render(edit session, edit app)
+  expect session.has_quit()
 }
 
 test "the ending counts the moves, and takes no more" {

@@ -59,8 +59,10 @@ pub fn arriving_in(room: Int) -> World {
 }
 
 // The whole walkthrough, as a terminal would send it.
-pub fn keystrokes() -> Text {
-  solutions.join("")
+pub fn keystrokes() -> Text { keys_for(solutions.join("")) }
+
+pub fn keys_for(solution: Str) -> Text {
+  solution
     .replace(" ", "")
     .replace("_", " ")
     .replace("^", "\x1b[A")
