@@ -30,17 +30,31 @@ pub fn App.cancel(edit self) {
 }
 
 pub fn App.step(edit self, direction: Direction) {
+  claim if (old @game).world.after_step(direction) returns after { identical(@game.world, after) }
+
   @cancel()
   if @game.step(direction) is :blocked(reason) { @notice = words.blocked(direction, reason) }
 }
 
 pub fn App.wait(edit self) {
+  claim if (old @game).world.after_wait() returns after { identical(@game.world, after) }
+
   @cancel()
   @game.wait()
 }
 
 // The second slot that's picked is swapped with the first. Picking one twice lets it go.
 pub fn App.pick(edit self, slot: Slot) {
+  // Two picks make the swap if it's safe, and otherwise raise the warning.
+  claim if old @picked is some(first)
+      and (old @game).world.after_swap(Swap { first, second: slot }) returns after {
+    if after.can_move() {
+      identical(@game.world, after)
+    } else {
+      @game.risky_swap == Swap { first, second: slot } and identical(@game.world, (old @game).world)
+    }
+  }
+
   earlier = @picked
   @cancel()
   if not @game.world.is_steady() {

@@ -4,6 +4,7 @@ import ./cells { Cells }
 import ./factory
 import ./hand { Hand }
 import ./helpers { one_room, whole_hand }
+import ./room { Room }
 import ./walkthrough { arriving_in, keys_for, solutions }
 
 const up = "\x1b[A"
@@ -126,6 +127,41 @@ test "z undoes a move and r restarts the room" {
   expect screen_after(corridor(), ["z"]).contains("nothing to undo")
 }
 
+test "the machines move at a step or a wait, and at no other key" {
+  room = Room { plan: ["......", "#@.###"], sweepers: [(:east, 0, 0)] }
+  (keys, sweeper_x) = each(
+    (right, 1),
+    (" ", 1),
+    ("{right} ", 2),
+    (down, 0),
+    ("d", 0),
+    ("ea", 0),
+    ("dad", 0),
+    ("dan", 0),
+    ("day", 0),
+    ("h", 0),
+    ("? ?", 0),
+    ("q n", 0),
+    ("z", 0),
+    ("r", 0),
+    (escape, 0),
+    ("x\r", 0),
+  )
+  var app = App.new(World.new([room], Hand { east: :stiff, thumb: :springy }))
+  var session = ui.Session.new((80, 24))
+  session.send_keys(keys)
+  _ = render(edit session, edit app)
+  expect app.game.world.sweepers[0].spot.x == sweeper_x
+}
+
+test "the hand is told what it's standing on, and isn't called stuck while it can move" {
+  (symbol, name) = each(("m", "magnetic"), ("s", "springy"), ("t", "stiff"))
+  world = one_room(["@{symbol}::"], Hand { east: :stiff })
+  expect screen_after(world, [right]).contains("A {name} finger lies here.")
+  expect not screen_after(world, [right, right]).contains("No finger can move you")
+  expect screen_after(world, [right, right, right]).contains("No finger can move you")
+}
+
 test "a hand that's riding or stuck is told what to press" {
   world = one_room(["@>>:"], Hand { east: :stiff })
   expect screen_after(world, [right]).contains("Press Space to ride")
@@ -173,6 +209,11 @@ test "the ending counts the moves, and takes no more" {
   won = screen_after(world, [right, "z", "wf", "wf", right, right])
   expect won.contains("back to work in 4 moves.")
   expect screen_after(world, ["wf", "wf", right, right, each("z", "r", "wf", up)]) == won
+}
+
+test "the ending shows the fingers that came home" {
+  won = screen_after(one_room(["@X"], whole_hand), [right])
+  expect won.contains("WWW ║█║ ║█║ ▐█▌")
 }
 
 test "whatever is typed, the warning shows just when a swap is held back" (
