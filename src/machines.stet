@@ -104,6 +104,12 @@ fn World.run_sweeper(edit self, index: Size) {
     identical(self, World { ..old self, sweepers: (old @sweepers).with_item_at(index, turned) })
   }
 
+  claim every place: Place {
+    if place != :ground(front) and place != :ground(front.next(was.heading)) {
+      @fingers.at(place) == (old @fingers).at(place)
+    }
+  }
+
   // It only shoves the hand onto clear ground.
   claim @spot == old @spot or (old self).is_clear(@spot)
   claim identical(self, World { ..old self, spot: @spot, fingers: @fingers, sweepers: @sweepers })
