@@ -34,23 +34,41 @@ For example, `d` `s` moves the east finger to the south socket, `f` `d` fits the
 standing on in the east socket, and `d` `f` puts it down again.
 
 ## What's proved
-- Each finger has one place, and no two share a socket or a square. No step, swap or machine loses
-  a finger, adds one or changes its kind.
-- Whether the hand can crawl, climb, leap or pull follows from its sockets and the two squares in
-  front of it, by the rules above. Which socket faces which way, and what's on those squares, such
-  as whether a door is open, are only tested.
-- A swap exchanges what its two places hold. One that's allowed is either made, leaving the hand able
-  to move, or held back for a warning with nothing changed. The meaning of "able to move", and the
-  dialog that shows the warning and takes the answer, are only tested.
-- No step or machine changes the fitted fingers, or puts the hand in a wall, a pit, a lever or a
-  tunnel.
-- The arm never has the hand with fewer than five fingers. That it takes one with five is only tested.
+These hold in any room, and not just in the game's eight. They start from a room's squares and the
+player's commands, and stop short of the screen.
+
+- **Fingers.** Each has one place, and no two share a socket or a square. No step, swap or machine
+  loses a finger, adds one or changes its kind.
+- **Moves.** The hand can crawl, climb, leap or pull just when its fitted fingers and the real squares
+  in front of it allow that, counting sweepers and whether a door is open. A leap lands only on clear
+  ground. A step goes where it should, and a blocked one changes nothing.
+- **Swaps.** One is allowed just when the hand is on steady ground, it changes something, and no door
+  would crush the finger. It exchanges what its two places hold, and nothing else moves.
+- **The warning.** An allowed swap is held back just when it would leave the hand unable to move, and
+  only the `y` key then makes it. The hand is able to move if some crawl, climb or leap ends on another
+  square after the machines' turn. Pulling a lever never counts.
+- **Machines.** After a step or a wait the belts have one turn, then each sweeper has one, and then
+  the exit is checked. No other command moves them, except by going back to an earlier moment. A belt
+  carries its load one square if there's room, and a sweeper drives or turns around by the rules in
+  NOTES.md. They never change the fitted fingers, move the hand only onto clear ground, and leave a
+  finger only on floor, a switch, a belt or a tunnel of the same room.
+- **Exits.** An exit leads to the next room just when the hand has enough fingers. The arm takes a
+  hand that reaches it with five, and never has one with fewer.
+- **Undo** takes back the last change. A restart goes back to the earliest moment in the same room.
+
+The proofs say nothing about a call that panics, as one does on a plan with an unknown symbol, no
+entrance, or two fingers on a square. That's checked at run time, and the tests load all eight rooms.
 
 ## What's only tested
-- How belts, sweepers, switches and doors behave, undo and restart, and all of the screen.
+- All that's drawn. Tests read the board and the hand's panel back, and compare each move that's
+  offered, the grip, doors, belt arrows, sweepers and fingers with what then happens. They check that
+  both are current after each key of the walkthrough, and that a swap that's held back shows its warning.
+- Which key gives which command, apart from `y`, and which reason is given for a blocked move.
+- How a plan's symbols become squares, fingers and sweepers, and which finger goes first where two
+  belts meet.
 - That the game can always be won. A walkthrough is played through the keyboard from start to end.
   Every exit but one takes all the fingers there are, and a full search of that one room shows that
   the same kinds of finger always leave it. Inside a room you can get stuck, and then undo or restart.
 
 The rooms are in src/factory.stet, the rules in src/hand.stet, src/world.stet and src/machines.stet,
-and the spoilers in src/walkthrough.tests.
+the terms that their claims use in src/terms.stet, and the spoilers in src/walkthrough.tests.
