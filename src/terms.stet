@@ -1,6 +1,6 @@
-// The terms that the world's claims are written in. They read only the plan, the list of fingers
-// and the list of sweepers, and share no helper with the rules that they judge. Keep it that way,
-// or one slip would change both.
+// The terms that the world's claims are written in. The spec functions share only `tile` with the
+// rules that they judge, and `Fingers.at`, `Spot.next` and `opposite`, which have their own claims.
+// Keep it that way, or one slip would change both.
 part of world
 
 // The finger in the socket on this side of the hand.
