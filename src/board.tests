@@ -1,4 +1,5 @@
 // Each picture is checked against what then happens in the world, where there's something to try.
+import colors { ColorSupport }
 import ./cells { Cells }
 import ./helpers { all_hands, at, one_room, whole_hand }
 import ./room { Room }
@@ -155,4 +156,46 @@ test "the colors tell the fingers, the palm and the circuits apart" {
   shown = drawn(one_room(["aAbB@"], whole_hand))
   expect shown.style(0, 0) == shown.style(4, 0) and shown.style(8, 0) == shown.style(12, 0)
   expect shown.style(0, 0) != shown.style(8, 0)
+}
+
+// The drawing as a terminal with these colors shows it.
+fn as_shown(frame: Frame, palette: ColorSupport) -> Cells {
+  var screen = tui.Pane.new(frame.columns, frame.rows, 0)
+  _ = screen.push(frame.runs().map(row => tui.format_runs(row, palette)).join("\r\n"))
+  Cells(screen.frame(0))
+}
+
+// Red, green and blue, for a color past the first 16 of a terminal's 256.
+fn channels(number: Int) -> List<Int> {
+  if number >= 232 { return List.filled(3, 8 + 10 * (number - 232)) }
+  levels = [0, 95, 135, 175, 215, 255]
+  [36, 6, 1].map(place => levels[(number - 16) / place % 6])
+}
+
+// The first 16 colors are up to the terminal, which keeps them apart.
+fn stands_out(style: Style) -> Bool {
+  if style.color is :numbered(ink)
+      and style.background is :numbered(paper)
+      and min(ink, paper) >= 16 {
+    return [0, 1, 2].sum(i => (channels(ink)[i] - channels(paper)[i]).abs()) >= 100
+  }
+
+  style.color != style.background
+}
+
+fn square_shown(world: World, spot: Spot, palette: ColorSupport) -> Cells {
+  var frame = Frame.new((4, 2))
+  draw_square(edit frame, 0, 0, world, spot)
+  as_shown(frame, palette)
+}
+
+test "a tunnel's arrows can be seen in 16 colors" {
+  shown = square_shown(one_room(["@)"], whole_hand), at(1, 0), :ansi16)
+  expect shown.text(0, 1, 4) == " ►► " and stands_out(shown.style(1, 1))
+}
+
+test "the palm can be seen on an exit" {
+  world = one_room(["@X"], Hand { east: :stiff }).after_step(:east)
+  shown = square_shown(world, at(1, 0), :ansi256)
+  expect shown.text(1, 0, 2) == "▄▄" and stands_out(shown.style(1, 0))
 }
