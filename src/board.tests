@@ -199,3 +199,41 @@ test "the palm can be seen on an exit" {
   shown = square_shown(world, at(1, 0), :ansi256)
   expect shown.text(1, 0, 2) == "▄▄" and stands_out(shown.style(1, 0))
 }
+
+// No character of the board is lost against its background, in 256 colors or in 16.
+fn expect_legible(world: World) {
+  var frame = Frame.new((width, height))
+  draw(edit frame, world)
+  shown = as_shown(frame, each(ColorSupport.ansi256, ColorSupport.ansi16))
+  for row in 0..height {
+    for column in 0..width {
+      expect shown.text(column, row, 1) == " " or stands_out(shown.style(column, row))
+    }
+  }
+}
+
+test "every kind of square is legible" {
+  // The hand holds a switch, so that one door is open and one is shut.
+  plan: List<Text> = [each("@a", "@b"), "#.:OMH^<>v()", "LabABX"]
+  expect_legible(one_room(plan, whole_hand).after_step(:east))
+}
+
+test "a loose finger or a sweeper is legible wherever it can be" {
+  kind = each(Kind.all)
+  room = Room {
+    plan: [".>)abAB", ".:@"],
+    riders: List.filled_by(7, x => (kind, x, 0)),
+    sweepers: [(:east, 0, 1), (:east, 1, 1)],
+  }
+
+  expect_legible(World.new([room], whole_hand))
+}
+
+test "the palm and each finger are legible wherever the hand can be" {
+  kind = each(Kind.all)
+  hand = Hand { north: kind, west: kind, east: :magnetic, thumb: :stiff }
+  plan = each("@..", "@.:", "@.M", "@.H", "@.>", "@.a", "@.b", "@aA", "@bB", "@.X")
+  world = one_room([plan], hand).after_step(:east).after_step(:east)
+  expect world.spot == at(2, 0)
+  expect_legible(world)
+}
