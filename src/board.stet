@@ -1,5 +1,5 @@
-// Draws the room that the hand is in. Every thing has its own shape as well as its own color, so
-// the board can be read on a terminal with no colors.
+// Draws the room that the hand is in. Every kind of thing has its own shape, so the board can be
+// read with no colors. It then takes the hand's panel to tell which fingers are fitted.
 import extra/tui { Color, Frame, Run, Style }
 import ./grid { Direction, Spot }
 import ./hand { Hand, Kind }
@@ -16,8 +16,8 @@ const square_height = 2
 pub const width = room_columns * square_width
 pub const height = room_rows * square_height
 
-pub const palm_color = Color.numbered(223)
-const floor_color = Color.numbered(238)
+pub const palm_color = Color.numbered(230)
+const floor_color = Color.numbered(237)
 const shadow_color = Color.numbered(234)
 
 pub table color_of(kind: Kind) -> Color {
@@ -78,14 +78,20 @@ fn ground_sprite(world: World, spot: Spot) -> Sprite {
       sprite(arrows, arrows, :numbered(178), :numbered(58))
     }
     :tunnel(built) =>
-      sprite("████", belt_arrows(world.running(built)), :numbered(136), :numbered(58))
+      sprite("████", belt_arrows(world.running(built)), :numbered(178), :numbered(58))
     :lever => sprite(if world.is_reversed { "o\\  " } else { "  /o" }, "▐██▌", color_of(:stiff))
     :switch(circuit) => switch_sprite(circuit)
     :door(circuit) => door_sprite(circuit, world.is_door_open(spot, circuit))
-    :exit => {
-      title = if world.is_in_last_room() { "ARM!" } else { "EXIT" }
-      sprite(title, " ×{world.fingers_needed()} ", :numbered(16), :numbered(222))
-    }
+    :exit => exit_sprite(world)
+  }
+}
+
+// The sign is lit by reversing it, which leaves a dark background for a hand that stands there.
+fn exit_sprite(world: World) -> Sprite {
+  Sprite {
+    top: if world.is_in_last_room() { "ARM!" } else { "EXIT" },
+    bottom: " ×{world.fingers_needed()} ",
+    style: Style { color: :numbered(222), background: shadow_color, reverse: true },
   }
 }
 
