@@ -174,6 +174,14 @@ test "each room's story and hint fit on the screen" {
   expect on_one_line(screen_after(world, ["h"])).contains(world.room().hint)
 }
 
+test "a hand that has found its fifth finger isn't told that it has four" {
+  var world = arriving_in(7)
+  walkthrough.play(edit world, solutions[7].cut_text(" ^^>>>>>vv<<").0)
+  screen = on_one_line(screen_after(world, []))
+  expect screen.contains("Fingers: 5 (need 5)")
+  expect not screen.contains("you have four")
+}
+
 fn on_one_line(screen: Str) -> Text { screen.words().list().join(" ") }
 
 test "the help shows every caption, and holds the game until it's closed" {
