@@ -182,6 +182,23 @@ test "a hand that has found its fifth finger isn't told that it has four" {
   expect not screen.contains("you have four")
 }
 
+test "all along the walkthrough, a message that counts the hand's fingers is right" {
+  room = each(0..solutions.size)
+  numbers = ["no", "one", "two", "three", "four", "five"]
+  var world = arriving_in(room)
+  for word in solutions[room].words() {
+    message = words.situation(world).lower_ascii()
+    for count, name in numbers {
+      phrases = ["you have {name}", "you have {count}"]
+      if phrases.any(phrase => message.contains(phrase)) {
+        expect count == world.fingers.fitted_count()
+      }
+    }
+
+    walkthrough.play(edit world, word)
+  }
+}
+
 fn on_one_line(screen: Str) -> Text { screen.words().list().join(" ") }
 
 test "the help shows every caption, and holds the game until it's closed" {
