@@ -37,8 +37,8 @@ const scrap_bin = Room {
 
 const sorting_line = Room {
   name: "The sorting line",
-  story: "Two fingers, four directions, and no swapping on grating. But the belts go where you "
-    + "can't, one square after each step. Space waits a step.",
+  story: "You come in with two fingers for four directions, and can't swap on grating. But the "
+    + "belts go where you can't, one square after each step. Space waits a step.",
   hint: "Set off with the magnet north and the stiff finger west. With the spring, you'll want "
     + "it west, the magnet north and the stiff finger south.",
   plan: [
@@ -76,8 +76,8 @@ const sweeping_hall = Room {
 
 const gantry = Room {
   name: "The gantry",
-  story: "A finger is stuck at the end of a guarded belt, and the lever that reverses the belts "
-    + "is up a ladder. Ladders and levers take a grip, and a grip takes a stiff thumb.",
+  story: "You find a finger at the end of a guarded belt. The lever that reverses the belts is up "
+    + "a ladder. Ladders and levers take a grip, and a grip takes a stiff thumb.",
   hint: "For the lever, fit the stiff thumb, the magnet east and the spring north. For the "
     + "exit, you'll need springs east and south, and the magnet north.",
   plan: [
@@ -155,7 +155,7 @@ const dispatch = Room {
 const workstation = Room {
   name: "The workstation",
   story: "There it is: your arm, hanging over its bench with an empty wrist. It wants five "
-    + "fingers, and you have four.",
+    + "fingers, and you came in with four.",
   hint: "Leave a spare finger on A, and ride the sweeper to the lever with a magnet north. Pull "
     + "it, let the finger out, and pull it again. Door B then needs one stiff finger as a "
     + "doorstop, and the other as a thumb.",

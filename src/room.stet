@@ -24,7 +24,7 @@ pub data Sweeper { spot: Spot, heading: Direction }
 
 pub data Room {
   name: Text = "",
-  // What the player is told on arriving.
+  // What the player is told on arriving. It stays on the screen, so it has to stay true.
   story: Text = "",
   // A nudge toward the solution, for a player who asks.
   hint: Text = "",

@@ -182,19 +182,23 @@ test "a hand that has found its fifth finger isn't told that it has four" {
   expect not screen.contains("you have four")
 }
 
-test "all along the walkthrough, a message that counts the hand's fingers is right" {
+// Each number that follows "you have" in the message is the number of fitted fingers.
+fn expect_true_count(world: World) {
+  message = words.situation(world).lower_ascii()
+  for count, name in ["no", "one", "two", "three", "four", "five"] {
+    if message.contains("you have {name}") or message.contains("you have {count}") {
+      expect count == world.fingers.fitted_count()
+    }
+  }
+}
+
+test "a message that counts the hand's fingers is right, at an exit and all along the walkthrough" {
+  expect_true_count(one_room(["@X"], Hand { east: :stiff }).after_step(:east))
+
   room = each(0..solutions.size)
-  numbers = ["no", "one", "two", "three", "four", "five"]
   var world = arriving_in(room)
   for word in solutions[room].words() {
-    message = words.situation(world).lower_ascii()
-    for count, name in numbers {
-      phrases = ["you have {name}", "you have {count}"]
-      if phrases.any(phrase => message.contains(phrase)) {
-        expect count == world.fingers.fitted_count()
-      }
-    }
-
+    expect_true_count(world)
     walkthrough.play(edit world, word)
   }
 }
