@@ -1,10 +1,12 @@
 import tasks
 import ./walkthrough { arriving_in }
 
+type Command = step(Direction) | wait | pick(Slot) | confirm | undo | restart | hint | cancel
+
 // `ui.run` copies the app twice for each key, so a copy mustn't cost more as the game goes on.
 // This stops the test if one takes more than a few screens' worth of memory.
 fn expect_cheap_to_copy(app: App) {
-  moves = tasks.isolated(limits: tasks.Limits { memory: 256 << 10 }, () => {
+  moves = tasks.isolated(limits: tasks.Limits { memory: 64 << 10 }, () => {
     var draft = copy app
     draft.cancel()
     draft.game.move_count()
@@ -16,5 +18,29 @@ fn expect_cheap_to_copy(app: App) {
 test "a key costs no more after a long wait for the sweepers" {
   var app = App.new(arriving_in(2))
   for _ in 0..each(1, 20_000) { app.wait() }
+  expect_cheap_to_copy(app)
+}
+
+fn obey(edit app: App, command: Command) {
+  match command {
+    :step(direction) => app.step(direction)
+    :wait => app.wait()
+    :pick(slot) => app.pick(slot)
+    :confirm => app.confirm_swap()
+    :undo => app.undo()
+    :restart => app.restart_room()
+    :hint => app.give_hint()
+    :cancel => app.cancel()
+  }
+}
+
+test "no commands make the app costly to copy, however often they're given" (
+  commands: [Command; 4],
+) {
+  var app = App.new(arriving_in(2))
+  for _ in 0..1000 {
+    for command in commands { obey(edit app, command) }
+  }
+
   expect_cheap_to_copy(app)
 }
