@@ -21,6 +21,18 @@ test "a key costs no more after a long wait for the sweepers" {
   expect_cheap_to_copy(app)
 }
 
+test "a very long game can be restarted, undone and dropped" {
+  start = arriving_in(2)
+  var app = App.new(start)
+  for _ in 0..100_001 { app.wait() }
+  waited = app.game.world
+  app.restart_room()
+  expect app.game.world == start and start != waited
+
+  app.undo()
+  expect app.game.world == waited and app.game.move_count() == 100_001
+}
+
 fn obey(edit app: App, command: Command) {
   match command {
     :step(direction) => app.step(direction)

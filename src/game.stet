@@ -2,12 +2,13 @@
 // holds back a swap that would strand the hand until the player has agreed to it.
 import ./grid { Direction }
 import ./hand { Move }
+import ./history { History }
 import ./world { Swap, World }
 
 pub type Game {
   pub readonly world: World,
-  // The world before each move, oldest first.
-  past: List<World> = [],
+  // The world before each move.
+  past: History,
   // The swap that the player is being warned about.
   pub readonly risky_swap: Swap? = none,
 }
@@ -16,7 +17,8 @@ pub type Game {
 
   // Every change can be undone, and nothing else is kept for undo.
   claim every method except [undo] {
-    if @world == old @world { @past == old @past } else { @past == old @past + [old @world] }
+    before = (old @past).worlds()
+    @past.worlds() == if @world == old @world { before } else { before + [old @world] }
   }
 
   // Only a yes, or going back to an earlier moment, can refit the hand so that it can't move.
@@ -25,7 +27,7 @@ pub type Game {
     @world.fingers.hand() == (old @world).fingers.hand() or @world.can_move()
   }
 
-pub fn Game.new(take world: World) -> Game { Game { world } }
+pub fn Game.new(take world: World) -> Game { Game { world, past: History.new() } }
 
 // Moves that were undone don't count.
 pub fn Game.move_count(self) -> Size { @past.size }
@@ -105,7 +107,11 @@ pub fn Game.cancel_swap(edit self) {
 // Returns false if there's nothing to undo.
 pub fn Game.undo(edit self) -> Bool {
   claim result == ((old @past).size > 0)
-  claim if result { @past + [@world] == old @past } else { identical(@world, old @world) }
+  claim if result {
+    @past.worlds() + [@world] == (old @past).worlds()
+  } else {
+    identical(@world, old @world)
+  }
 
   @risky_swap = none
   @world = @past.pop() else return false
@@ -116,12 +122,13 @@ pub fn Game.undo(edit self) -> Bool {
 pub fn Game.restart_room(edit self) {
   // It's the earliest moment in this room, so a restart never costs the player an earlier room.
   claim @world.spot.room == (old @world).spot.room
-  claim if (old @past).find_where(world => world.spot.room == @world.spot.room) is some(first) {
-    @world == (old @past)[first]
+  spec past = (old @past).worlds()
+  claim if past.find_where(world => world.spot.room == @world.spot.room) is some(first) {
+    @world == past[first]
   } else {
     @world == old @world
   }
 
-  entered = @past.first_where(world => world.spot.room == @world.spot.room) else @world
+  entered = @past.first_in(@world.spot.room) else @world
   @advance(entered)
 }
