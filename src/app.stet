@@ -19,6 +19,21 @@ pub type App {
     stands_still((old @game).world, @game.world)
   }
 
+  // A hint, a dialog or a no doesn't move a finger either.
+  claim every method except [step, wait, undo, restart_room, pick, confirm_swap] {
+    identical(@game.world, (old @game).world)
+  }
+
+  // A warning doesn't outlast the next command, so a yes can't answer an old one.
+  claim every method except [pick] { @game.risky_swap is none }
+
+  // Each command that changes the world adds just one moment for undo, and none is forgotten.
+  claim every method except [undo] {
+    was = (old @game).world
+    past = (old @game).past.worlds()
+    @game.past.worlds() == if @game.world == was { past } else { past + [was] }
+  }
+
 pub fn App.new(take world: World) -> App { App { game: Game.new(world) } }
 
 // Drops the notice, a dialog, and a swap that's half chosen or waiting for a yes.
@@ -55,6 +70,13 @@ pub fn App.pick(edit self, slot: Slot) {
     }
   }
 
+  // A first pick is kept wherever the hand can swap. Neither it nor a refused swap changes
+  // anything.
+  claim if old @picked is none and (old @game).world.is_steady() { @picked == slot }
+  claim (old @picked is some(first)
+      and (old @game).world.refusal(Swap { first, second: slot }) is none)
+    or (identical(@game.world, (old @game).world) and @game.risky_swap is none)
+
   earlier = @picked
   @cancel()
   if not @game.world.is_steady() {
@@ -66,14 +88,33 @@ pub fn App.pick(edit self, slot: Slot) {
   }
 }
 
-pub fn App.confirm_swap(edit self) { @game.confirm_swap() }
+pub fn App.confirm_swap(edit self) {
+  claim if (old @game).risky_swap is some(held) {
+    identical(@game.world, (old @game).world.after_swap(held))
+  } else {
+    identical(@game.world, (old @game).world)
+  }
+
+  @game.confirm_swap()
+}
 
 pub fn App.undo(edit self) {
+  spec past = (old @game).past.worlds()
+  claim if past == [] {
+    identical(@game.world, (old @game).world) and @game.past.worlds() == []
+  } else {
+    @game.past.worlds() + [@game.world] == past
+  }
+
   @cancel()
   if not @game.undo() { @notice = "There's nothing to undo." }
 }
 
 pub fn App.restart_room(edit self) {
+  spec was = (old @game).world
+  spec entered = (old @game).past.worlds().first_where(world => world.spot.room == was.spot.room)
+  claim @game.world == (entered else was)
+
   @cancel()
   @game.restart_room()
 }

@@ -8,7 +8,7 @@ import ./world { Swap, World }
 pub type Game {
   pub readonly world: World,
   // The world before each move.
-  past: History,
+  pub readonly past: History,
   // The swap that the player is being warned about.
   pub readonly risky_swap: Swap? = none,
 }
@@ -64,6 +64,7 @@ pub fn Game.swap(edit self, swap: Swap) {
 
   // An allowed swap is never dropped: it's either made or warned about.
   claim fails == ((old @world).refusal(swap) is not none)
+  claim if fails { identical(@world, old @world) and @risky_swap is none }
   claim if succeeds and @risky_swap is none {
     @world.finger_in(swap.first) == (old @world).finger_in(swap.second)
   }
