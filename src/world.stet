@@ -169,6 +169,13 @@ pub fn World.wait(edit self) {
   claim @fingers.hand() == (old @fingers).hand()
   claim moves_fingers_safely(old self, self)
 
+  // Within a room, the hand is never carried onto steel or a ladder, or moved with no machine
+  // there.
+  claim if @spot.room == (old @spot).room and @spot != old @spot {
+    @tile(@spot) is :floor | :grating | :belt(_) | :switch(_) | :door(_) | :exit
+      and ((old self).belt_end(old @spot) is not none or (old @sweepers).size > 0)
+  }
+
   // Only the hand throws a lever.
   claim if @spot.room == (old @spot).room { @is_reversed == old @is_reversed }
 
@@ -196,6 +203,9 @@ pub fn World.fingers_needed(self) -> Size {
 fn World.leave_if_able(edit self) {
   // The arm takes a whole hand that has reached it, and the game can't be won anywhere else.
   claim @is_home == (old @is_home or ((old self).is_at_arm() and @has_five_fingers()))
+
+  // Fingers that are left behind stay where they are.
+  claim identical(@fingers, old @fingers)
 
   // Any other exit leads, with enough fingers, to the next room as it was built.
   claim if (old self).may_leave() {
