@@ -120,9 +120,9 @@ test "a screen of any size can be drawn" (columns: u8, rows: u8) {
   expect screen.contains("The scrap bin") == (columns >= 80 and rows >= 24)
 }
 
-test "z undoes a move and r restarts the room" {
+test "z or Backspace undoes a move, and r restarts the room" {
   start = screen_after(corridor(), [])
-  expect screen_after(corridor(), [right, "z"]) == start
+  expect screen_after(corridor(), [right, each("z", "\x7f")]) == start
   expect screen_after(corridor(), [right, "fa", right, "r"]) == start
   expect screen_after(corridor(), ["z"]).contains("nothing to undo")
 }
@@ -220,6 +220,10 @@ test "q asks before it quits" {
   session.send_keys(keys)
   _ = render(edit session, edit app)
   expect session.has_quit() == has_quit
+}
+
+test "n or Esc goes back to the game from the question about quitting" {
+  expect screen_after(corridor(), ["q", each("n", escape)]) == screen_after(corridor(), [])
 }
 
 test "a window that's too small pauses the game, and only takes q" {
