@@ -7,6 +7,10 @@
 - "Unable to move" is taken to mean that no crawl, climb or leap would end with the hand on another
   square just then, whether it lacks a finger, something is in the way, or a machine would put it
   straight back. Pulling a lever or waiting doesn't count, even if a sweeper would shove the hand.
+  So in Dispatch a swap is warned about while the sweeper blocks the only way out, though one wait would
+  clear it. Should the warning look ahead, and come only if waiting wouldn't help?
+- In a window that's too small, `q` quits at once and the game is lost, though during play it asks
+  first. The screen says that it will. Should it ask there too?
 
 ## Rules that must always hold
 1. Each finger is in exactly one socket or one place in the factory. None is lost, copied or changed,

@@ -43,15 +43,16 @@ player's commands, and stop short of the screen.
   in front of it allow that, counting sweepers and whether a door is open. A leap lands only on clear
   ground. A step goes where it should, and a blocked one changes nothing.
 - **Swaps.** One is allowed just when the hand is on steady ground, it changes something, and no door
-  would crush the finger. It exchanges what its two places hold, and nothing else moves.
+  would crush the finger. It exchanges what its two places hold, and nothing else moves. A refused
+  swap, half a swap, a hint or a dialog moves nothing.
 - **The warning.** An allowed swap is held back just when it would leave the hand unable to move, and
-  only the `y` key then makes it. The hand is able to move if some crawl, climb or leap ends on another
-  square after the machines' turn. Pulling a lever never counts.
+  only the `y` key then makes it. Any other command drops it. The hand is able to move if some crawl,
+  climb or leap ends on another square after the machines' turn. Pulling a lever never counts.
 - **Machines.** After a step or a wait the belts have one turn, then each sweeper has one, and then
   the exit is checked. No other command moves them, except by going back to an earlier moment. A belt
   carries its load one square if there's room, and a sweeper drives or turns around by the rules in
-  NOTES.md. They never change the fitted fingers, move the hand only onto clear ground, and leave a
-  finger only on floor, a switch, a belt or a tunnel of the same room.
+  NOTES.md. They never change the fitted fingers. Each moves the hand only onto clear ground, and
+  leaves a finger only on floor, a switch, a belt or a tunnel of the same room.
 - **Exits.** An exit leads to the next room just when the hand has enough fingers. The arm takes a
   hand that reaches it with five, and never has one with fewer.
 - **Undo** takes back the last change. A restart goes back to the earliest moment in the same room.
@@ -63,9 +64,13 @@ entrance, or two fingers on a square. That's checked at run time, and the tests 
 - All that's drawn. Tests read the board and the hand's panel back, and compare each move that's
   offered, the grip, doors, belt arrows, sweepers and fingers with what then happens. They check that
   both are current after each key of the walkthrough, and that a swap that's held back shows its warning.
+  They also check that the board's pictures stand out from their backgrounds in 256 colors and in 16.
 - Which key gives which command, apart from `y`, and which reason is given for a blocked move.
 - How a plan's symbols become squares, fingers and sweepers, and which finger goes first where two
-  belts meet.
+  belts meet, which they don't in these eight rooms.
+- That the hand and the loose fingers end a step exactly where the machines' turns put them. The proofs
+  say what each turn does, count the turns, and limit the kinds of square that things can end on.
+- That a long game takes no more copying for each key than a short one.
 - That the game can always be won. A walkthrough is played through the keyboard from start to end.
   Every exit but one takes all the fingers there are, and a full search of that one room shows that
   the same kinds of finger always leave it. Inside a room you can get stuck, and then undo or restart.
