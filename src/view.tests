@@ -10,6 +10,7 @@ import ./walkthrough { arriving_in, keys_for, solutions }
 const up = "\x1b[A"
 const down = "\x1b[B"
 const right = "\x1b[C"
+const left = "\x1b[D"
 const escape = "\x1b"
 
 fn render(edit session: ui.Session, edit app: App) -> Frame {
@@ -26,6 +27,36 @@ fn screen_after(world: World, keys: [Str]) -> Text {
 
   render(edit session, edit app).text()
 }
+
+// A game in a window, for tests that look at it between keys.
+type Window { app: App, session: ui.Session, frame: Frame }
+
+fn Window.new(take world: World) -> Window {
+  var app = App.new(world), session = ui.Session.new((80, 24))
+  frame = render(edit session, edit app)
+  Window { app, session, frame }
+}
+
+fn Window.press(edit self, keys: Str) {
+  @session.send_keys(keys, uses_alt: false)
+  @frame = render(edit @session, edit @app)
+}
+
+fn Window.hand_square(self) -> (Int, Int) { (@app.game.world.spot.x, @app.game.world.spot.y) }
+
+fn Window.sweeper_squares(self) -> List<(Int, Int)> {
+  @app.game.world.sweepers.map(sweeper => (sweeper.spot.x, sweeper.spot.y))
+}
+
+// This direction's line in the hand's panel, and its style.
+fn Window.move_line(self, direction: Direction) -> (Text, Style) {
+  cells = Cells(@frame)
+  (column, row) = (board.width + 4, 10 + Int(direction))
+  (cells.text(column, row, 23).trim(), cells.style(column + 2, row))
+}
+
+// What's written between the board and the list of keys.
+fn Window.message(self) -> Text { on_one_line(@frame.text().lines()[top_height..22].join(" ")) }
 
 fn corridor() -> World { one_room(["M@m:X"], Hand { east: :stiff }) }
 
@@ -50,6 +81,46 @@ test "each reason for a blocked move has its own explanation" {
   expect screen_after(one_room([plan], Hand { east: :stiff }), [right]).contains(explanation)
   expect screen_after(one_room(["@OM"], Hand { east: :springy }), [right])
     .contains("no clear ground")
+}
+
+const pushed_back = "The machines pushed you straight back."
+
+test "in the toll gates, a crawl against the belt is pushed straight back" {
+  var window = Window(arriving_in(4))
+  window.press("wa")
+  expect window.move_line(:west) == ("← pushed straight back", muted)
+  expect window.move_line(:east) == ("→ crawl", strong)
+
+  window.press(left)
+  expect window.hand_square() == (4, 3) and window.message() == pushed_back
+  window.press(escape)
+  expect window.message() == window.app.game.world.room().story
+}
+
+test "in the sweeping hall, a crawl that's pushed back is still a step, and can be undone" {
+  var window = Window(arriving_in(2))
+  window.press(down)
+  expect window.move_line(:south) == ("↓ pushed straight back", muted)
+  expect window.sweeper_squares() == [(6, 0), (6, 4)]
+
+  window.press(down)
+  expect window.hand_square() == (1, 6) and window.message() == pushed_back
+  expect window.sweeper_squares() == [(7, 0), (6, 5)]
+  window.press("z")
+  expect window.hand_square() == (1, 6) and window.sweeper_squares() == [(6, 0), (6, 4)]
+}
+
+test "in Dispatch, a crawl toward the oncoming sweeper is pushed straight back" {
+  var window = Window(arriving_in(6))
+  window.press(keys_for("^>>^^"))
+  expect window.hand_square() == (3, 1) and window.sweeper_squares() == [(5, 1)]
+  expect window.app.game.world.sweepers[0].heading == :west
+  expect window.move_line(:east) == ("→ pushed straight back", muted)
+
+  window.press(right)
+  expect window.hand_square() == (3, 1) and window.message() == pushed_back
+  expect window.sweeper_squares() == [(4, 1)]
+  expect window.move_line(:east) == ("→ blocked", muted)
 }
 
 test "a refused swap says why" {
