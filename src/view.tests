@@ -1,9 +1,10 @@
 // A Session runs the view with no terminal.
+import random
 import extra/tui { Frame }
 import ./cells { Cells }
 import ./factory
 import ./hand { Hand }
-import ./helpers { one_room, whole_hand }
+import ./helpers { crowded_factory, one_room, whole_hand }
 import ./room { Room }
 import ./walkthrough { arriving_in, keys_for, solutions }
 
@@ -121,6 +122,58 @@ test "in Dispatch, a crawl toward the oncoming sweeper is pushed straight back" 
   expect window.hand_square() == (3, 1) and window.message() == pushed_back
   expect window.sweeper_squares() == [(4, 1)]
   expect window.move_line(:east) == ("→ blocked", muted)
+}
+
+// Presses each arrow and Space, and compares what happens with what the panel had said.
+fn expect_true_offers(world: World) {
+  before = Window(world)
+  var has_offer = false
+  for direction in Direction.all {
+    (line, style) = before.move_line(direction)
+    name = line.cut(' ').1 else panic("a line has an arrow and a name")
+    var after = Window(world)
+    after.press([up, left, right, down][Int(direction)])
+    has_left = after.app.game.world.spot != world.spot
+
+    is_offer = name is "crawl" | "climb" | "leap the pit"
+    if is_offer { expect has_left }
+    has_offer = has_offer or is_offer
+
+    is_pushed_back = world.move(direction) is :crawl | :climb | :leap and not has_left
+    expect (name == "pushed straight back") == is_pushed_back
+    expect (after.message() == pushed_back) == is_pushed_back
+    expect style == if is_offer or name == "pull the lever" { strong } else { muted }
+  }
+
+  expect before.frame.text().contains("╭╮") != has_offer
+
+  var waited = Window(world)
+  waited.press(" ")
+  expect waited.message() != pushed_back
+}
+
+test "all along the walkthrough, a move that's offered takes the hand to another square" {
+  set_time_limit(120s)
+  room = each(0..solutions.size)
+  var world = arriving_in(room)
+  for word in solutions[room].words() {
+    is_swap = "wasdef".has(word[0])
+    for command in word.bytes.chunks(if is_swap { 2 } else { 1 }) {
+      expect_true_offers(world)
+      walkthrough.play(edit world, command.utf8_lossy())
+    }
+  }
+}
+
+test "among any machines, a move that's offered takes the hand to another square" (seed: u64) {
+  set_time_limit(120s)
+  var rng = random.new(seed)
+  var world = crowded_factory(edit rng)
+  for _ in 0..3 {
+    if world.is_home { break }
+    expect_true_offers(world)
+    _ = world.step(Direction.all[rng.below(4)])
+  }
 }
 
 test "a refused swap says why" {
