@@ -16,7 +16,8 @@
 1. Each finger is in exactly one socket or one place in the factory. None is lost, copied or changed,
    and no two share a place.
 2. What the hand can do depends only on which fingers are in which sockets, and on what's in front of
-   it. The moves that the screen offers are the moves that work.
+   it. The moves that the screen offers are the moves that work: if the panel offers a crawl, a climb
+   or a leap, that key leaves the hand on another square.
 3. No swap leaves the hand unable to move unless the player was warned and said yes.
 4. Conveyors and sweepers move once after each step, and at no other time. They never take a fitted
    finger, or put the hand where it can't be.
@@ -26,6 +27,9 @@
 ## Other rules
 - The hand never turns, and a finger in the thumb socket isn't a leg.
 - A blocked move isn't a step. Pulling a lever is one, and reverses every belt in that room.
+- A crawl, climb or leap that would end on the same square after the machines' turn is listed, dim, as
+  "pushed straight back". It's still a step, and a message says what happened until the next command.
+- The palm frowns just when no line of the panel offers a crawl, a climb or a leap.
 - Any finger gets the hand off steel or a ladder. A leap can't land on either, or on a sweeper.
 - After a step the belts move, then the sweepers, and then the exit is checked. Only the hand's room moves.
 - A belt holds what it can't deliver. A sweeper that can't shove what's in its way, or reaches the
@@ -33,6 +37,7 @@
 - Machines move a loose finger only onto floor, a switch, a belt or a tunnel that's free.
 - A door can't close on the hand or on a doorstop. Only a stiff finger may be put down in a doorway.
 - Each exit takes a number of fitted fingers, and is one way. Fingers that are left behind stay there.
-- Undo goes back through every room. A restart counts as a move, so it can be undone.
+- Undo goes back through every room. A restart counts as a move, so it can be undone. A step that
+  changes nothing at all, as one that's pushed back may, leaves nothing to undo.
 - A swap that would change nothing is refused, with a message.
 - In a window smaller than 80 by 24, the game pauses and asks for a larger one.

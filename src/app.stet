@@ -47,7 +47,13 @@ pub fn App.cancel(edit self) {
 pub fn App.step(edit self, direction: Direction) {
   claim if (old @game).world.after_step(direction) returns after { identical(@game.world, after) }
 
+  // The player is told just when a crawl, a climb or a leap has left the hand where it was.
+  spec was = (old @game).world
+  claim (@notice == words.pushed_back)
+    == (was.may_travel(direction) and @game.world.spot == was.spot)
+
   @cancel()
+  if @game.world.is_pushed_back(direction) { @notice = words.pushed_back }
   if @game.step(direction) is :blocked(reason) { @notice = words.blocked(direction, reason) }
 }
 

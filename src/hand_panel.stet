@@ -69,8 +69,11 @@ fn draw_label(edit frame: Frame, world: World, label: Label, is_picked: Bool) {
 fn draw_moves(edit frame: Frame, world: World) {
   for row, direction in Direction.all {
     move = world.move(direction)
-    style = if move is :blocked(_) { Style { dim: true } } else { Style { bold: true } }
-    frame.put(1, moves_row + row, "{arrow(direction)} {words.move_name(move)}", style)
+    is_pushed_back = world.is_pushed_back(direction)
+    name = if is_pushed_back { words.pushed_back_name } else { words.move_name(move) }
+    goes_nowhere = is_pushed_back or move is :blocked(_)
+    style = Style { dim: goes_nowhere, bold: not goes_nowhere }
+    frame.put(1, moves_row + row, "{arrow(direction)} {name}", style)
   }
 
   can_grip = Direction.all.any(direction => world.fingers.hand().can_grip(direction))

@@ -9,6 +9,9 @@ pub const rules = """
   Swaps take no time. Belts and sweepers move once after each step or wait.
   """
 
+pub const pushed_back = "The machines pushed you straight back."
+pub const pushed_back_name = "pushed straight back"
+
 pub fn blocked(direction: Direction, reason: Reason) -> Text {
   side = direction.name
   match reason {

@@ -119,13 +119,17 @@ pub fn World.can_move(self) -> Bool {
     any direction: Direction { @may_travel(direction) }
   }
 
-  Direction.all.any(direction => @gets_away(direction))
+  Direction.all.any(direction => @move(direction).travels() and not @is_pushed_back(direction))
 }
 
-// A step doesn't count if a belt or a sweeper puts the hand straight back.
-fn World.gets_away(self, direction: Direction) -> Bool {
+// Whether a belt or a sweeper would put the hand straight back after a crawl, a climb or a leap.
+pub fn World.is_pushed_back(self, direction: Direction) -> Bool {
+  claim if @after_step(direction) returns after {
+    result == (@may_travel(direction) and after.spot == @spot)
+  }
+
   var after = copy self
-  after.step(direction).travels() and after.spot != @spot
+  after.step(direction).travels() and after.spot == @spot
 }
 
 // A move that's blocked isn't a step, and changes nothing.
