@@ -21,6 +21,17 @@ test "q quits, and the terminal is put back" {
   expect Stdout.out.contains("The scrap bin")
 }
 
+test "in a small window, the game runs on after a q, and ends well after a y" {
+  run_as_written()
+  Stdin.after(1s, "\x1b[C\x1b[C")
+  Terminal.after(2s, 79, 24)
+  Signals.after(2s, :winch)
+  Stdin.after(3s, "q")
+  Stdin.after(4s, "y")
+  expect main() == 0 and Terminal.mode is :normal
+  expect Stdin.scheduled.is_empty() and Stdout.out.contains("Quit and lose this game? y or n")
+}
+
 test "the game can be won from the keyboard" {
   run_as_written()
   Stdin.after(1s, walkthrough.keystrokes())

@@ -43,6 +43,13 @@ fn Window.press(edit self, keys: Str) {
   @frame = render(edit @session, edit @app)
 }
 
+fn Window.resize(edit self, size: (Int, Int)) {
+  @session.resize(size)
+  @frame = render(edit @session, edit @app)
+}
+
+fn Window.text(self) -> Text { on_one_line(@frame.text()) }
+
 fn Window.hand_square(self) -> (Int, Int) { (@app.game.world.spot.x, @app.game.world.spot.y) }
 
 fn Window.sweeper_squares(self) -> List<(Int, Int)> {
@@ -357,8 +364,54 @@ test "a window that's too small pauses the game, and only takes q" {
   expect app.game.world == corridor() and not session.has_quit()
 
   session.send_keys("q")
+  expect render(edit session, edit app).text().contains(question) and not session.has_quit()
+  session.send_keys("y")
   _ = render(edit session, edit app)
   expect session.has_quit()
+}
+
+const request = "The game needs 80 by 24 characters. Enlarge the window, or press q to quit."
+const question = "Quit and lose this game? y or n"
+
+test "q asks in a small window too, and the question stays open through a resize" {
+  var window = Window(factory.start())
+  window.press(right.repeat(2))
+  window.resize((79, 24))
+  window.press("q")
+  expect window.text() == question and not window.session.has_quit()
+  window.press(each("n", escape))
+  expect window.text() == request
+
+  window.press("q")
+  window.resize((80, 24))
+  expect window.text().contains("Quit?") and window.hand_square() == (3, 2)
+  window.resize((79, 24))
+  expect window.text() == question
+  window.press("y")
+  expect window.session.has_quit()
+}
+
+test "a small window takes no yes to a swap, and its question drops the swap" {
+  (keys, prompt) = each(("de", "unable to move"), ("d", "Swap the east socket"))
+  var window = Window(factory.start())
+  window.press(keys)
+  expect window.text().contains(prompt)
+  window.resize((79, 24))
+  window.press("y")
+  expect window.text() == request and not window.session.has_quit()
+
+  window.press("qn")
+  window.resize((80, 24))
+  expect not window.session.has_quit() and window.text() == Window(factory.start()).text()
+  expect window.app.game.world.finger_in(:socket(:east)) == :stiff
+}
+
+test "once the hand is on its arm, q quits at once in a window of any size" {
+  var window = Window(one_room(["@X"], whole_hand))
+  window.press(right)
+  window.resize(each((80, 24), (79, 24), (80, 23), (1, 1)))
+  window.press("q")
+  expect window.session.has_quit()
 }
 
 test "the ending counts the moves, and takes no more" {
