@@ -14,6 +14,9 @@ pub type App {
   pub readonly notice: Text? = none,
   pub readonly dialog: Dialog? = none,
 }
+  // The player is asked one thing at a time, so a yes to quitting can't be a yes to a swap.
+  claim if @dialog is not none { @game.risky_swap is none and @picked is none }
+
   // Time passes only at a step or a wait, and only goes back at an undo or a restart.
   claim every method except [step, wait, undo, restart_room] {
     stands_still((old @game).world, @game.world)

@@ -31,6 +31,17 @@ pub fn show(edit app: App) {
   // A swap that was held back is only ever made in answer to the y key.
   claim before Game.confirm_swap(_) { last ui.is_pressed(key) returned true and key == :char('y') }
 
+  // An unfinished game only ever ends at the y key, once the player has been asked.
+  claim before ui.quit() {
+    (old app).game.world.is_home
+      or (((old app).dialog == :quit or App.open(dialog: :quit) called)
+        and last ui.is_pressed(key) returned true
+        and key == :char('y'))
+  }
+
+  // The same y never both quits and makes a swap.
+  claim ui.quit never called or Game.confirm_swap never called
+
   ui.with_size((columns, rows) => {
     if columns < screen_width or rows < screen_height {
       ui.text(

@@ -406,6 +406,58 @@ test "a small window takes no yes to a swap, and its question drops the swap" {
   expect window.app.game.world.finger_in(:socket(:east)) == :stiff
 }
 
+fn Window.is_asking(self) -> Bool { @text() == question or @text().contains("Quit?") }
+
+// A pair of keys is one choice, so that warnings come up often.
+const key_choices: List<Text> = [
+  "q",
+  "q",
+  "y",
+  "y",
+  "n",
+  escape,
+  "de",
+  "de",
+  "d",
+  "?",
+  "h",
+  "z",
+  "r",
+  " ",
+  right,
+  left,
+]
+
+test "whatever is typed in any window, only a y to the question quits, and it swaps nothing" (
+  seed: u64,
+) {
+  set_time_limit(120s)
+  var rng = random.new(seed), window = Window(factory.start()), is_small = false
+  for _ in 0..20 {
+    was_asking = window.is_asking()
+    if rng.below(4) == 0 {
+      is_small = not is_small
+      window.resize(if is_small { [(79, 24), (80, 23)][rng.below(2)] } else { (80, 24) })
+      expect window.is_asking() == was_asking
+    }
+
+    (before, screen) = (window.app, window.text())
+    key = key_choices[rng.below(key_choices.size)]
+    window.press(key)
+    expect window.session.has_quit() == (was_asking and key == "y")
+    if was_asking or is_small { expect window.app.game.world == before.game.world }
+    if window.session.has_quit() { return }
+
+    if was_asking and (key == "n" or key == escape) {
+      expect not window.is_asking() and (window.text() == request) == is_small
+    } else if was_asking or (is_small and key != "q") {
+      expect window.app == before and window.text() == screen
+    } else if is_small {
+      expect window.text() == question
+    }
+  }
+}
+
 test "once the hand is on its arm, q quits at once in a window of any size" {
   var window = Window(one_room(["@X"], whole_hand))
   window.press(right)
