@@ -9,8 +9,6 @@
   straight back. Pulling a lever or waiting doesn't count, even if a sweeper would shove the hand.
   So in Dispatch a swap is warned about while the sweeper blocks the only way out, though one wait would
   clear it. Should the warning look ahead, and come only if waiting wouldn't help?
-- In a window that's too small, `q` quits at once and the game is lost, though during play it asks
-  first. The screen says that it will. Should it ask there too?
 
 ## Rules that must always hold
 1. Each finger is in exactly one socket or one place in the factory. None is lost, copied or changed,
@@ -23,6 +21,8 @@
    finger, or put the hand where it can't be.
 5. The arm takes the hand back only with five fingers.
 6. The game can always be won. However the player reached a room, it can be finished from its start.
+7. `q` alone never ends an unfinished game, and a `y` that answers the question about quitting never
+   makes a swap.
 
 ## Other rules
 - The hand never turns, and a finger in the thumb socket isn't a leg.
@@ -40,4 +40,9 @@
 - Undo goes back through every room. A restart counts as a move, so it can be undone. A step that
   changes nothing at all, as one that's pushed back may, leaves nothing to undo.
 - A swap that would change nothing is refused, with a message.
-- In a window smaller than 80 by 24, the game pauses and asks for a larger one.
+- In a window smaller than 80 by 24, the game pauses and asks for a larger one. There `q` shows
+  "Quit and lose this game? y or n" instead. Then `y` quits, `n` or Esc brings the request back, and
+  the game's other keys do nothing.
+- That's the same question as in play, so it stays open through a resize. Asking it drops a swap that's
+  half chosen or waiting for a yes, and closes the help.
+- Once the hand is on its arm, `q` quits at once, in a window of any size.

@@ -17,6 +17,9 @@ pub type App {
   // The player is asked one thing at a time, so a yes to quitting can't be a yes to a swap.
   claim if @dialog is not none { @game.risky_swap is none and @picked is none }
 
+  // A dialog is only ever opened on purpose.
+  claim every method except [open] { @dialog is none or @dialog == old @dialog }
+
   // Time passes only at a step or a wait, and only goes back at an undo or a restart.
   claim every method except [step, wait, undo, restart_room] {
     stands_still((old @game).world, @game.world)

@@ -12,6 +12,13 @@ with Env = FakeEnv.new(),
   Stdout, Console = FakeStdout.new(),
   Terminal = FakeTerminal.new()
 
+// Only the cells that change are sent, so replay the output up to where the screen is put back.
+fn last_screen() -> Text {
+  var screen = tui.Pane.new(80, 24, 0)
+  _ = screen.push(Stdout.out.cut_bytes("\x1b[?1049l").0)
+  screen.frame(0).text()
+}
+
 test "q quits, and the terminal is put back" {
   // If the q were lost, the program would rightly keep running.
   run_as_written()
@@ -29,7 +36,7 @@ test "in a small window, the game runs on after a q, and ends well after a y" {
   Stdin.after(3s, "q")
   Stdin.after(4s, "y")
   expect main() == 0 and Terminal.mode is :normal
-  expect Stdin.scheduled.is_empty() and Stdout.out.contains("Quit and lose this game? y or n")
+  expect Stdin.scheduled.is_empty() and last_screen().trim() == "Quit and lose this game? y or n"
 }
 
 test "the game can be won from the keyboard" {
@@ -37,11 +44,7 @@ test "the game can be won from the keyboard" {
   Stdin.after(1s, walkthrough.keystrokes())
   Stdin.after(5s, "q")
   expect main() == 0
-
-  // Only the cells that change are sent, so replay the output up to where the screen is put back.
-  var screen = tui.Pane.new(80, 24, 0)
-  _ = screen.push(Stdout.out.cut_bytes("\x1b[?1049l").0)
-  expect screen.frame(0).text().contains("just in time for the morning shift")
+  expect last_screen().contains("just in time for the morning shift")
 }
 
 test "Ctrl-C isn't a success" {

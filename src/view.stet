@@ -44,11 +44,7 @@ pub fn show(edit app: App) {
 
   ui.with_size((columns, rows) => {
     if columns < screen_width or rows < screen_height {
-      ui.text(
-        "The game needs {screen_width} by {screen_height} characters. "
-          + "Enlarge the window, or press q to quit."
-      )
-      if ui.is_pressed(:char('q')) { ui.quit() }
+      small_screen(edit app)
     } else {
       margin = (Size((columns - screen_width) / 2), Size((rows - screen_height) / 2))
       ui.column(height: :fill, padding: margin, () => {
@@ -56,6 +52,23 @@ pub fn show(edit app: App) {
       })
     }
   })
+}
+
+// The game is paused, and all that the player can do is quit.
+fn small_screen(edit app: App) {
+  if app.dialog == :quit {
+    ui.text("Quit and lose this game? y or n")
+    quit_keys(edit app)
+    return
+  }
+
+  ui.text(
+    "The game needs {screen_width} by {screen_height} characters. "
+      + "Enlarge the window, or press q to quit."
+  )
+  if ui.is_pressed(:char('q')) {
+    if app.game.world.is_home { ui.quit() } else { app.open(:quit) }
+  }
 }
 
 fn play_screen(edit app: App) {
@@ -80,6 +93,8 @@ fn play_screen(edit app: App) {
 }
 
 fn play_keys(edit app: App) {
+  claim if app.dialog == :quit { old app.dialog == :quit or App.open(dialog: :quit) called }
+
   for direction in Direction.all {
     if ui.is_pressed(arrow_key(direction)) { app.step(direction) }
   }
@@ -136,8 +151,12 @@ fn help_dialog(edit app: App) {
 fn quit_dialog(edit app: App) {
   ui.dialog("quit", "Quit?", gap: 1, () => {
     ui.text("The game isn't saved. Next time, you'll be back in the scrap bin.")
-    if ui.is_pressed(:char('y'), help: "quit") { ui.quit() }
-    if ui.is_pressed(:char('n'), help: "play on") or ui.is_pressed(:escape) { app.cancel() }
+    quit_keys(edit app)
     ui.key_help()
   })
+}
+
+fn quit_keys(edit app: App) {
+  if ui.is_pressed(:char('y'), help: "quit") { ui.quit() }
+  if ui.is_pressed(:char('n'), help: "play on") or ui.is_pressed(:escape) { app.cancel() }
 }

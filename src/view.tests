@@ -458,6 +458,22 @@ test "whatever is typed in any window, only a y to the question quits, and it sw
   }
 }
 
+test "keys that come right after a resize, before the next frame, go by the new size" {
+  (first, size, then, has_quit) = each(
+    ("de", (79, 24), "y", false),
+    ("de", (79, 24), "qy", true),
+    ("q", (79, 24), "y", true),
+    ("?", (79, 24), "qy", true),
+    ("", (79, 24), "{right}qq", false),
+    ("", (1, 1), "qy", true),
+  )
+  var window = Window(factory.start())
+  window.press(first)
+  window.session.resize(size)
+  window.press(then)
+  expect window.session.has_quit() == has_quit and window.app.game.world == factory.start()
+}
+
 test "once the hand is on its arm, q quits at once in a window of any size" {
   var window = Window(one_room(["@X"], whole_hand))
   window.press(right)
