@@ -1,4 +1,5 @@
 import ./helpers { at, one_room, whole_hand }
+import ./walkthrough
 
 fn with_riders(take plan: List<Text>, take riders: List<(Kind, Int, Int)>) -> World {
   World.new([Room { plan, riders }], whole_hand)
@@ -134,4 +135,25 @@ test "two sweepers that meet turn around" {
   var world = World.new([room], whole_hand)
   world.wait()
   expect world.sweepers.map(sweeper => sweeper.heading) == [Direction.west, Direction.east]
+}
+
+test "a belt carries the hand one square at a time in a room that has a sweeper too" {
+  var world = with_sweeper([".@>>."], 0)
+  world.wait()
+  expect world.spot == at(2, 0) and world.sweepers == [Sweeper { spot: at(1, 0), heading: :east }]
+  world.wait()
+  expect world.spot == at(3, 0) and world.sweepers == [Sweeper { spot: at(1, 0), heading: :west }]
+}
+
+test "the ride out of the sweeping hall takes three waits" {
+  var world = walkthrough.arriving_in(2)
+  walkthrough.play(edit world, walkthrough.solutions[2].trim_suffix("v___"))
+  expect world.spot == Spot { room: 2, x: 4, y: 1 }
+  _ = world.step(:south)
+  for x in [3, 2, 1] {
+    expect world.spot == Spot { room: 2, x, y: 2 }
+    world.wait()
+  }
+
+  expect world.room().name == "The gantry"
 }
