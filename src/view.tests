@@ -163,12 +163,9 @@ test "all along the walkthrough, a move that's offered takes the hand to another
   set_time_limit(120s)
   room = each(0..solutions.size)
   var world = arriving_in(room)
-  for word in solutions[room].words() {
-    is_swap = "wasdef".has(word[0])
-    for command in word.bytes.chunks(if is_swap { 2 } else { 1 }) {
-      expect_true_offers(world)
-      walkthrough.play(edit world, command.utf8_lossy())
-    }
+  for command in walkthrough.commands(room) {
+    expect_true_offers(world)
+    walkthrough.play(edit world, command)
   }
 }
 

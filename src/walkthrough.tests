@@ -51,6 +51,14 @@ pub fn play(edit world: World, solution: Str) {
   }
 }
 
+// A room's solution, with each step, wait or swap by itself.
+pub fn commands(room: Int) -> List<Text> {
+  solutions[room].words().list().flat_map(word => {
+    size = if slot_for(word[0]) is none { 1 } else { 2 }
+    word.bytes.chunks(size).map(command => command.utf8_lossy())
+  })
+}
+
 // The factory as the walkthrough finds it on entering this room.
 pub fn arriving_in(room: Int) -> World {
   var world = factory.start()
