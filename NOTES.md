@@ -17,8 +17,8 @@
    it. The moves that the screen offers are the moves that work: if the panel offers a crawl, a climb
    or a leap, that key leaves the hand on another square.
 3. No swap leaves the hand unable to move unless the player was warned and said yes.
-4. Conveyors and sweepers move once after each step, and at no other time. They never take a fitted
-   finger, or put the hand where it can't be.
+4. A step or a wait gives the belts one turn and each sweeper one turn, and nothing moves any further.
+   Machines move at no other time. They never take a fitted finger, or put the hand where it can't be.
 5. The arm takes the hand back only with five fingers.
 6. The game can always be won. However the player reached a room, it can be finished from its start.
 7. `q` alone never ends an unfinished game, and a `y` that answers the question about quitting never

@@ -132,7 +132,8 @@ spec fn moves_fingers_safely(before: World, after: World) -> Bool {
   }
 }
 
-// A finger that has moved went one square along its belt, and isn't waiting for another ride.
+// A finger that has moved went one square along its belt, not into a sweeper, and isn't waiting for
+// another ride.
 spec fn rides_once(before: World, after: World, waiting: [Spot]) -> Bool {
   after.fingers.list.size == before.fingers.list.size and every i in 0..before.fingers.list.size {
     was = before.fingers.list[i].place
@@ -141,6 +142,7 @@ spec fn rides_once(before: World, after: World, waiting: [Spot]) -> Bool {
       or (was is :ground(from)
         and now is :ground(to)
         and before.belt_end(from) == to
+        and not before.has_sweeper_on(to)
         and not waiting.has(to))
   }
 }
@@ -152,6 +154,17 @@ spec fn stayed_on(before: World, after: World, index: Int) -> Spot? {
     spot
   } else {
     none
+  }
+}
+
+// The world is just as the latest turn of a machine left it, whether a sweeper's or the belts'.
+spec fn is_as_last_turn_left_it(world: World) -> Bool {
+  if World.run_sweeper called {
+    every World.run_sweeper(left, index) returned _ {
+      index != World.run_sweeper.calls.size - 1 or identical(world, left)
+    }
+  } else {
+    every World.run_belts(left) returned _ { identical(world, left) }
   }
 }
 

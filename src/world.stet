@@ -195,8 +195,21 @@ pub fn World.wait(edit self) {
   claim World.leave_if_able.calls.size == 1
   claim before World.leave_if_able(_) { World.run_sweeper.calls.size == (old @sweepers).size }
 
+  // Nothing moves any further: each turn starts from just what the one before it left, and the wait
+  // ends with the exit's check.
+  claim before World.run_belts(world) { identical(world, old self) }
+  claim before World.run_sweeper(world, _) { is_as_last_turn_left_it(world) }
+  claim before World.leave_if_able(world) { is_as_last_turn_left_it(world) }
+  claim every World.leave_if_able(world) returned _ { identical(self, world) }
+
   @run_belts()
-  for index in 0..@sweepers.size { @run_sweeper(index) }
+  for index in 0..@sweepers.size {
+    invariant is_as_last_turn_left_it(self)
+    invariant every World.run_sweeper(_, earlier) returned _ { earlier < index }
+
+    @run_sweeper(index)
+  }
+
   @leave_if_able()
 }
 
