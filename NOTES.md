@@ -1,14 +1,7 @@
 # Notes
 
 ## Open questions about the spec
-- The spec doesn't say where fingers can be rearranged. If that were possible everywhere, one finger
-  would do for every direction, so the hand has to be on steady ground: floor, a switch or a doorway.
-- It doesn't say whether a swap is a step. Here it isn't, so the machines wait while the player thinks.
-- "Unable to move" is taken to mean that no crawl, climb or leap would end with the hand on another
-  square just then, whether it lacks a finger, something is in the way, or a machine would put it
-  straight back. Pulling a lever or waiting doesn't count, even if a sweeper would shove the hand.
-  So in Dispatch a swap is warned about while the sweeper blocks the only way out, though one wait would
-  clear it. Should the warning look ahead, and come only if waiting wouldn't help?
+None.
 
 ## Rules that must always hold
 1. Each finger is in exactly one socket or one place in the factory. None is lost, copied or changed,
@@ -25,6 +18,12 @@
    makes a swap.
 
 ## Other rules
+- Settled by the owner: fingers are swapped only on floor, on a switch or in a doorway, and a swap takes
+  no time.
+- Settled by the owner: "unable to move" means that no crawl, climb or leap would end with the hand on
+  another square just then, whether it lacks a finger, something is in the way, or a machine would put
+  it straight back. Pulling a lever or waiting doesn't count, even if a sweeper would shove the hand.
+  The warning doesn't look ahead to a wait, since a needless warning costs only one key.
 - The hand never turns, and a finger in the thumb socket isn't a leg.
 - A blocked move isn't a step. Pulling a lever is one, and reverses every belt in that room.
 - A crawl, climb or leap that would end on the same square after the machines' turn is listed, dim, as

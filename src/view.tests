@@ -238,6 +238,17 @@ test "the warning takes a yes or a no, and no other key" {
   expect screen_after(corridor(), ["day"]).contains("← needs a magnet")
 }
 
+test "the warning doesn't look ahead to a wait that would clear the way" {
+  var window = Window(arriving_in(6))
+  window.press(keys_for("^>>^^>v as"))
+  expect window.text().contains("unable to move")
+
+  window.press("y")
+  expect window.move_line(:north) == ("↑ blocked", muted)
+  window.press(" ")
+  expect window.move_line(:north) == ("↑ crawl", strong)
+}
+
 test "an exit says how many fingers are missing" {
   expect screen_after(corridor(), [right, right, right]).contains("takes 5 fingers, and you have 1")
 }
