@@ -20,6 +20,7 @@ own side, so with two fingers you have two directions.
 
 Any finger can be left on a switch to hold it. You can swap fingers on floor, on a switch or in a
 doorway, so choose before you set out over grating. Belts and sweepers move after each step.
+The hand's panel says what each arrow would do, and if the machines would push you straight back.
 
 | Key | |
 |-|-|
@@ -35,13 +36,14 @@ standing on in the east socket, and `d` `f` puts it down again.
 
 ## What's proved
 These hold in any room, and not just in the game's eight. They start from a room's squares and the
-player's commands, and stop short of the screen.
+player's commands, and stop short of what's drawn.
 
 - **Fingers.** Each has one place, and no two share a socket or a square. No step, swap or machine
   loses a finger, adds one or changes its kind.
 - **Moves.** The hand can crawl, climb, leap or pull just when its fitted fingers and the real squares
   in front of it allow that, counting sweepers and whether a door is open. A leap lands only on clear
-  ground. A step goes where it should, and a blocked one changes nothing.
+  ground. A step goes where it should, and a blocked one changes nothing. A step's message is "The
+  machines pushed you straight back." just when it was a crawl, climb or leap that ended where it began.
 - **Swaps.** One is allowed just when the hand is on steady ground, it changes something, and no door
   would crush the finger. It exchanges what its two places hold, and nothing else moves. A refused
   swap, half a swap, a hint or a dialog moves nothing.
@@ -49,13 +51,16 @@ player's commands, and stop short of the screen.
   only the `y` key then makes it. Any other command drops it. The hand is able to move if some crawl,
   climb or leap ends on another square after the machines' turn. Pulling a lever never counts.
 - **Machines.** After a step or a wait the belts have one turn, then each sweeper has one, and then
-  the exit is checked. No other command moves them, except by going back to an earlier moment. A belt
-  carries its load one square if there's room, and a sweeper drives or turns around by the rules in
-  NOTES.md. They never change the fitted fingers. Each moves the hand only onto clear ground, and
-  leaves a finger only on floor, a switch, a belt or a tunnel of the same room.
+  the exit is checked. Nothing moves between those turns, or after them. No other command moves the
+  machines, except by going back to an earlier moment. A belt carries its load one square if there's
+  room, and a sweeper drives or turns around by the rules in NOTES.md. They never change the fitted
+  fingers. Each moves the hand only onto clear ground, and leaves a finger only on floor, a switch, a
+  belt or a tunnel of the same room.
 - **Exits.** An exit leads to the next room just when the hand has enough fingers. The arm takes a
   hand that reaches it with five, and never has one with fewer.
 - **Undo** takes back the last change. A restart goes back to the earliest moment in the same room.
+- **Quitting.** In a window of any size, an unfinished game quits only at a `y` to the question about
+  quitting, and that `y` makes no swap. Ctrl-C and signals still end it at once.
 
 The proofs say nothing about a call that panics, as one does on a plan with an unknown symbol, no
 entrance, or two fingers on a square. That's checked at run time, and the tests load all eight rooms.
@@ -64,12 +69,16 @@ entrance, or two fingers on a square. That's checked at run time, and the tests 
 - All that's drawn. Tests read the board and the hand's panel back, and compare each move that's
   offered, the grip, doors, belt arrows, sweepers and fingers with what then happens. They check that
   both are current after each key of the walkthrough, and that a swap that's held back shows its warning.
+  They press each arrow all along the walkthrough and in random rooms, to check that a move that's
+  offered takes the hand to another square, and that the palm frowns just when none is offered.
   They also check that the board's pictures stand out from their backgrounds in 256 colors and in 16.
 - Which key gives which command, apart from `y`, and which reason is given for a blocked move.
-- How a plan's symbols become squares, fingers and sweepers, and which finger goes first where two
-  belts meet, which they don't in these eight rooms.
-- That the hand and the loose fingers end a step exactly where the machines' turns put them. The proofs
-  say what each turn does, count the turns, and limit the kinds of square that things can end on.
+- That `q` brings up the question, which stays open through a resize, and that a small window takes no
+  other key until then.
+- How a plan's symbols become squares, fingers and sweepers.
+- Which finger goes first where two belts meet, and that a full ring of belts stands still. Neither
+  happens in these eight rooms. A slow model of the machines checks where everything ends up after a
+  step or a wait, in those rooms and in random ones.
 - That a long game takes no more copying for each key than a short one.
 - That the game can always be won. A walkthrough is played through the keyboard from start to end.
   Every exit but one takes all the fingers there are, and a full search of that one room shows that

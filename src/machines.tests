@@ -157,3 +157,9 @@ test "the ride out of the sweeping hall takes three waits" {
 
   expect world.room().name == "The gantry"
 }
+
+test "a ring of belts that's full of fingers stands still" {
+  var world = with_riders(["@><"], [(:springy, 1, 0), (:magnetic, 2, 0)])
+  world.wait()
+  expect world.fingers.at(:ground(at(1, 0))) == :springy
+}
