@@ -1,11 +1,12 @@
 # Notes
 
 ## Open questions about the spec
-None.
+- Should `q` ask at the ending if saving has failed? For now it quits at once, as it always has there.
+  The ending shows "Not saved", and a line on standard error says so afterward.
 
 ## Rules that must always hold
 1. Each finger is in exactly one socket or one place in the factory. None is lost, copied or changed,
-   and no two share a place.
+   and no two share a place. Resuming a game or choosing a room is no exception.
 2. What the hand can do depends only on which fingers are in which sockets, and on what's in front of
    it. The moves that the screen offers are the moves that work: if the panel offers a crawl, a climb
    or a leap, that key leaves the hand on another square.
@@ -13,9 +14,14 @@ None.
 4. A step or a wait gives the belts one turn and each sweeper one turn, and nothing moves any further.
    Machines move at no other time. They never take a fitted finger, or put the hand where it can't be.
 5. The arm takes the hand back only with five fingers.
-6. The game can always be won. However the player reached a room, it can be finished from its start.
+6. The game can always be won. However the player reached a room, it can be finished from its start,
+   and so can any room that can be chosen.
 7. `q` alone never ends an unfinished game, and a `y` that answers the question about quitting never
    makes a swap.
+8. A resumed game has just the position, counts, history, rooms and bests that were saved. A save that's
+   refused is never changed, and a kill never spoils one.
+9. A best is a count with which the player really finished that room, and it never goes up. Undo takes
+   away no best and no reached room.
 
 ## Other rules
 - Settled by the owner: fingers are swapped only on floor, on a switch or in a doorway, and a swap takes
@@ -36,12 +42,29 @@ None.
 - Machines move a loose finger only onto floor, a switch, a belt or a tunnel that's free.
 - A door can't close on the hand or on a doorstop. Only a stiff finger may be put down in a doorway.
 - Each exit takes a number of fitted fingers, and is one way. Fingers that are left behind stay there.
-- Undo goes back through every room. A restart counts as a move, so it can be undone. A step that
-  changes nothing at all, as one that's pushed back may, leaves nothing to undo.
+- Undo goes back through every room, restart and choice, and puts both counts back. A step that changes
+  nothing at all, as one that's pushed back may, isn't counted and leaves nothing to undo.
+- A room's count starts at 0 when the hand comes in, and at a restart or a choice. Each step, wait or
+  swap adds one to it and to the ending's count. A best includes the finishing move.
+- A restart goes back to the start of the present visit, and adds one to the ending's count.
+- A choice puts the factory and the ending's count back as they were when a step or a wait last brought
+  the hand into that room, even if that was undone. Room 1 starts the journey over.
+- A restart or a choice that changes neither the factory nor a count leaves nothing to undo.
+- Opening the list of rooms drops a half-chosen swap, and `m` does nothing while another dialog is open.
+  The list takes only a reached room's digit, Esc and `m`.
+- The ending takes `z` or Backspace, `m` and `q`. A finished game resumes there.
 - A swap that would change nothing is refused, with a message.
 - In a window smaller than 80 by 24, the game pauses and asks for a larger one. There `q` shows
-  "Quit and lose this game? y or n" instead. Then `y` quits, `n` or Esc brings the request back, and
-  the game's other keys do nothing.
+  "Quit? Your game is saved. y or n" instead, or "Quit and lose your latest moves? y or n" if saving has
+  failed. Then `y` quits, `n` or Esc brings the request back, and the game's other keys do nothing.
 - That's the same question as in play, so it stays open through a resize. Asking it drops a swap that's
-  half chosen or waiting for a yes, and closes the help.
+  half chosen or waiting for a yes, and closes the help or the list of rooms.
 - Once the hand is on its arm, `q` quits at once, in a window of any size.
+- Messages, dialogs and unmade swaps aren't saved. Quitting, Ctrl-C and a closed terminal lose nothing,
+  and a kill loses at most the last second's play.
+- A new game is saved as it begins, so its file is in use from then on. An empty file isn't a save.
+- A save that fails is tried again by itself, and "Not saved" shows until one succeeds. If the last try
+  fails as the program ends, a line on standard error says why, and the exit code is as usual.
+- If the save is removed during play, it's made again. If anything but an earlier save of the same game
+  takes its place, that's left alone, and the game is "Not saved".
+- With no `--save`, XDG_STATE_HOME or HOME, the game can be played, and is "Not saved".
