@@ -33,11 +33,12 @@ pub type App {
   // A warning doesn't outlast the next command, so a yes can't answer an old one.
   claim every method except [pick] { @game.risky_swap is none }
 
-  // Each command that changes the world adds just one moment for undo, and none is forgotten.
+  // Each command that changes the world or a count adds just one moment for undo, and none is
+  // forgotten.
   claim every method except [undo] {
-    was = (old @game).world
-    past = (old @game).past.worlds()
-    @game.past.worlds() == if @game.world == was { past } else { past + [was] }
+    was = (old @game).now()
+    past = (old @game).past.items()
+    @game.past.items() == if @game.now() == was { past } else { past + [was] }
   }
 
 pub fn App.new(take world: World) -> App { App { game: Game.new(world) } }
@@ -111,11 +112,11 @@ pub fn App.confirm_swap(edit self) {
 }
 
 pub fn App.undo(edit self) {
-  spec past = (old @game).past.worlds()
+  spec past = (old @game).past.items()
   claim if past == [] {
-    identical(@game.world, (old @game).world) and @game.past.worlds() == []
+    identical(@game.world, (old @game).world) and @game.past.items() == []
   } else {
-    @game.past.worlds() + [@game.world] == past
+    @game.past.items() + [@game.now()] == past
   }
 
   @cancel()
@@ -123,9 +124,7 @@ pub fn App.undo(edit self) {
 }
 
 pub fn App.restart_room(edit self) {
-  spec was = (old @game).world
-  spec entered = (old @game).past.worlds().first_where(world => world.spot.room == was.spot.room)
-  claim @game.world == (entered else was)
+  claim @game.world == (old @game).visit.start and @game.visit.moves == 0
 
   @cancel()
   @game.restart_room()

@@ -3,12 +3,17 @@
 import ./grid { Direction }
 import ./hand { Move }
 import ./history { History }
+import ./visit { Visit }
 import ./world { Swap, World }
+
+// All that an undo puts back.
+pub data Snapshot { world: World, visit: Visit }
 
 pub type Game {
   pub readonly world: World,
-  // The world before each move.
-  pub readonly past: History,
+  pub readonly visit: Visit,
+  // How things stood before each change.
+  pub readonly past: History<Snapshot>,
   // The swap that the player is being warned about.
   pub readonly risky_swap: Swap? = none,
 }
@@ -17,26 +22,44 @@ pub type Game {
 
   // Every change can be undone, and nothing else is kept for undo.
   claim every method except [undo] {
-    before = (old @past).worlds()
-    @past.worlds() == if @world == old @world { before } else { before + [old @world] }
+    was = (old self).now()
+    before = (old @past).items()
+    @past.items() == if @now() == was { before } else { before + [was] }
   }
 
   // Only a yes, or going back to an earlier moment, can refit the hand so that it can't move.
-  // `advance` is private, and its callers answer for what they give it.
-  claim every method except [confirm_swap, undo, restart_room, advance] {
+  // `advance` and `make_move` are private, and their callers answer for what they give them.
+  claim every method except [confirm_swap, undo, restart_room, advance, make_move] {
     @world.fingers.hand() == (old @world).fingers.hand() or @world.can_move()
   }
 
-pub fn Game.new(take world: World) -> Game { Game { world, past: History.new() } }
+pub fn Game.new(take world: World) -> Game {
+  Game { world, visit: Visit.new(world, 0), past: History.new() }
+}
 
-// Moves that were undone don't count.
-pub fn Game.move_count(self) -> Size { @past.size }
+pub fn Game.now(self) -> Snapshot { Snapshot { world: @world, visit: @visit } }
 
-// A move that changed nothing isn't kept, so that every undo does something.
-fn Game.advance(edit self, take after: World) {
+// The ending's count. Moves that were undone don't count.
+pub fn Game.move_count(self) -> Size { @visit.total_moves() }
+
+// Only a change is kept, so that every undo does something.
+fn Game.advance(edit self, take next: Snapshot) {
   @risky_swap = none
-  before = replace(edit @world, after)
-  if before != @world { @past.push(before) }
+  before = @now()
+  if next == before { return }
+
+  @past.push(before)
+  (@world, @visit) = (next.world, next.visit)
+}
+
+// Counts the step, wait or swap that led to this world, unless it changed nothing.
+fn Game.make_move(edit self, take after: World) {
+  @risky_swap = none
+  if after == @world { return }
+
+  var visit = Visit { ..@visit, moves: @visit.moves + 1 }
+  if after.spot.room != @world.spot.room { visit = Visit.new(after, visit.total_moves()) }
+  @advance(Snapshot { world: after, visit })
 }
 
 pub fn Game.step(edit self, direction: Direction) -> Move {
@@ -45,7 +68,7 @@ pub fn Game.step(edit self, direction: Direction) -> Move {
 
   var after = copy @world
   move = after.step(direction)
-  @advance(after)
+  @make_move(after)
   move
 }
 
@@ -54,7 +77,7 @@ pub fn Game.wait(edit self) {
 
   var after = copy @world
   after.wait()
-  @advance(after)
+  @make_move(after)
 }
 
 // Makes the swap at once if it's safe, and otherwise leaves it in `risky_swap`.
@@ -84,7 +107,7 @@ pub fn Game.swap(edit self, swap: Swap) {
   @risky_swap = none
   var after = copy @world
   after.swap(swap)
-  if after.can_move() { @advance(after) } else { @risky_swap = swap }
+  if after.can_move() { @make_move(after) } else { @risky_swap = swap }
 }
 
 pub fn Game.confirm_swap(edit self) {
@@ -96,7 +119,7 @@ pub fn Game.confirm_swap(edit self) {
   swap = @risky_swap else return
   var after = copy @world
   after.swap(swap) catch _ { panic("the world hasn't changed since this swap was tried") }
-  @advance(after)
+  @make_move(after)
 }
 
 pub fn Game.cancel_swap(edit self) {
@@ -109,27 +132,27 @@ pub fn Game.cancel_swap(edit self) {
 pub fn Game.undo(edit self) -> Bool {
   claim result == ((old @past).size > 0)
   claim if result {
-    @past.worlds() + [@world] == (old @past).worlds()
+    @past.items() + [@now()] == (old @past).items()
   } else {
     identical(@world, old @world)
   }
 
   @risky_swap = none
-  @world = @past.pop() else return false
+  Snapshot { world, visit } = @past.pop() else return false
+  (@world, @visit) = (world, visit)
   true
 }
 
-// Goes back to when the hand entered this room. That counts as a move, so it can be undone too.
+// Goes back to the start of this visit. That's a move for the ending, and can be undone too.
 pub fn Game.restart_room(edit self) {
-  // It's the earliest moment in this room, so a restart never costs the player an earlier room.
+  // A restart never costs the player an earlier room.
   claim @world.spot.room == (old @world).spot.room
-  spec past = (old @past).worlds()
-  claim if past.find_where(world => world.spot.room == @world.spot.room) is some(first) {
-    @world == past[first]
-  } else {
-    @world == old @world
-  }
+  claim @world == (old @visit).start and @visit.moves == 0
+  claim @move_count() == (old self).move_count() + if (old @visit).moves == 0 { 0 } else { 1 }
 
-  entered = @past.first_in(@world.spot.room) else @world
-  @advance(entered)
+  @risky_swap = none
+  if @visit.moves == 0 { return }
+
+  visit = Visit { start: @visit.start, earlier_moves: @move_count() + 1 }
+  @advance(Snapshot { world: visit.start, visit })
 }

@@ -93,3 +93,15 @@ test "a restart goes back to this room's entrance, and can be undone" {
   expect game.world == entered
   expect game.undo() and game.world == played
 }
+
+test "a restart that only changes the room's count is a move, and a second one isn't" {
+  start = one_room(["@.."], Hand { east: :stiff, west: :stiff })
+  var game = Game.new(start)
+  _ = game.step(:east)
+  _ = game.step(:west)
+  expect game.world == start and game.visit.moves == 2
+
+  for _ in 0..each(1, 2) { game.restart_room() }
+  expect game.visit.moves == 0 and game.move_count() == 3
+  expect game.undo() and game.visit.moves == 2 and game.move_count() == 2
+}

@@ -82,6 +82,7 @@ fn play_screen(edit app: App) {
   ui.column(height: :fill, padding: (1, 0), () => {
     message(app)
     ui.spacer()
+    ui.label("Moves: {app.game.visit.moves}")
     ui.label("arrows move   space wait   w a s d e f  pick two to swap", style: muted)
     ui.label("z undo   r restart the room   h hint   ? help   q quit", style: muted)
   })

@@ -63,8 +63,13 @@ fn Window.move_line(self, direction: Direction) -> (Text, Style) {
   (cells.text(column, row, 23).trim(), cells.style(column + 2, row))
 }
 
-// What's written between the board and the list of keys.
-fn Window.message(self) -> Text { on_one_line(@frame.text().lines()[top_height..22].join(" ")) }
+// What's written between the board and the count of moves.
+fn Window.message(self) -> Text { on_one_line(@frame.text().lines()[top_height..21].join(" ")) }
+
+fn Window.count(self) -> Text { on_one_line(@frame.text().lines()[21]) }
+
+// Types a part of the walkthrough, in its own symbols.
+fn Window.follow(edit self, solution: Str) { @press(keys_for(solution)) }
 
 fn corridor() -> World { one_room(["M@m:X"], Hand { east: :stiff }) }
 
@@ -525,4 +530,21 @@ test "the ground shows through the hand's empty sockets" {
   for row in frame.runs() {
     expect row.all(run => run.style.background != :usual) and tui.row_width(row) == 4
   }
+}
+
+test "the screen counts the moves in this room, and undo puts the count back" {
+  var window = Window(factory.start())
+  expect window.count() == "Moves: 0"
+  window.follow(">> ds v ^ _ w")  // The last step is blocked, and the wait changes nothing.
+  expect window.count() == "Moves: 4"
+  window.press("z")
+  expect window.count() == "Moves: 3"
+  window.press("r")
+  expect window.count() == "Moves: 0"
+  window.press("z")
+  expect window.count() == "Moves: 3"
+
+  window.press("r")
+  window.follow(solutions[0])
+  expect window.count() == "Moves: 0" and window.text().contains("The sorting line")
 }
