@@ -42,15 +42,19 @@ pub fn show(game: Game) {
       ui.spacer()
     })
 
-    ui.label("Five fingers, one wrist, and just in time for the morning shift.", align: :center)
-    ui.label(
-      "You got back to work in {game.move_count().with_noun("move", "moves")}.",
-      align: :center,
-    )
+    ui.column(() => for line in summary(game) { ui.label(line, align: :center) })
     ui.label("q quit", style: Style { dim: true }, align: :center)
   })
 
   if ui.is_pressed(:char('q')) { ui.quit() }
+}
+
+fn summary(game: Game) -> List<Text> {
+  [
+    "Five fingers, one wrist, and just in time for the morning shift.",
+    "You got back to work in {game.move_count().with_noun("move", "moves")}.",
+    "Your best rooms add up to {game.records.sum_of_bests().with_noun("move", "moves")}.",
+  ]
 }
 
 fn draw(edit frame: Frame, world: World, curled: Socket) {

@@ -3,6 +3,7 @@
 import ./grid { Direction }
 import ./hand { Move }
 import ./history { History }
+import ./records { Records }
 import ./visit { Visit }
 import ./world { Swap, World }
 
@@ -14,6 +15,7 @@ pub type Game {
   pub readonly visit: Visit,
   // How things stood before each change.
   pub readonly past: History<Snapshot>,
+  pub readonly records: Records,
   // The swap that the player is being warned about.
   pub readonly risky_swap: Swap? = none,
 }
@@ -34,7 +36,8 @@ pub type Game {
   }
 
 pub fn Game.new(take world: World) -> Game {
-  Game { world, visit: Visit.new(world, 0), past: History.new() }
+  visit = Visit.new(world, 0)
+  Game { world, visit, past: History.new(), records: Records.new(visit) }
 }
 
 pub fn Game.now(self) -> Snapshot { Snapshot { world: @world, visit: @visit } }
@@ -58,7 +61,13 @@ fn Game.make_move(edit self, take after: World) {
   if after == @world { return }
 
   var visit = Visit { ..@visit, moves: @visit.moves + 1 }
-  if after.spot.room != @world.spot.room { visit = Visit.new(after, visit.total_moves()) }
+  has_left = after.spot.room != @world.spot.room
+  if has_left or after.is_home != @world.is_home { @records.finish(@world.spot.room, visit.moves) }
+  if has_left {
+    visit = Visit.new(after, visit.total_moves())
+    @records.enter(visit)
+  }
+
   @advance(Snapshot { world: after, visit })
 }
 

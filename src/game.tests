@@ -105,3 +105,12 @@ test "a restart that only changes the room's count is a move, and a second one i
   expect game.visit.moves == 0 and game.move_count() == 3
   expect game.undo() and game.visit.moves == 2 and game.move_count() == 2
 }
+
+test "a room can be finished by a wait" {
+  var game =
+    Game.new(World.new([Room { plan: ["@>>X"] }, Room { plan: ["@."] }], Hand { east: :stiff }))
+  _ = game.step(:east)
+  expect game.records.best(0) is none and game.records.rooms[1] is none
+  game.wait()
+  expect game.records.best(0) == 2 and game.records.rooms[1]?.arrival == game.visit
+}

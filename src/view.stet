@@ -82,7 +82,7 @@ fn play_screen(edit app: App) {
   ui.column(height: :fill, padding: (1, 0), () => {
     message(app)
     ui.spacer()
-    ui.label("Moves: {app.game.visit.moves}")
+    ui.label(count(app.game))
     ui.label("arrows move   space wait   w a s d e f  pick two to swap", style: muted)
     ui.label("z undo   r restart the room   h hint   ? help   q quit", style: muted)
   })
@@ -128,6 +128,12 @@ fn message(app: App) {
   } else {
     ui.text(words.situation(app.game.world))
   }
+}
+
+fn count(game: Game) -> Text {
+  moves = "Moves: {game.visit.moves}"
+  best = game.records.best(game.world.spot.room) else return moves
+  "{moves} (best {best})"
 }
 
 fn warning_dialog(edit app: App) {

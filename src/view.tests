@@ -548,3 +548,21 @@ test "the screen counts the moves in this room, and undo puts the count back" {
   window.follow(solutions[0])
   expect window.count() == "Moves: 0" and window.text().contains("The sorting line")
 }
+
+test "a best includes the finishing move, outlasts an undo, and only goes down" {
+  var window = Window(World.new([Room { plan: [".@X"] }, Room { plan: ["@."] }], whole_hand))
+  window.follow("<>> z")
+  expect window.count() == "Moves: 2 (best 3)"
+  window.follow("<>> z")
+  expect window.count() == "Moves: 4 (best 3)"
+  window.follow("r > z")
+  expect window.count() == "Moves: 0 (best 1)"
+}
+
+test "the ending adds up the bests, which leave out what came before a restart" {
+  var window = Window(factory.start())
+  window.follow("> r {solutions.join("")}")
+  expect window.text().contains("You got back to work in 340 moves.")
+  expect window.text().contains("Your best rooms add up to 338 moves.")
+  expect window.text().contains("q quit")
+}
