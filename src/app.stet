@@ -4,7 +4,7 @@ import ./grid { Direction }
 import ./words
 import ./world { Slot, Swap, World, stands_still }
 
-pub type Dialog = help | quit
+pub type Dialog = help | quit | rooms
 
 pub type App {
   pub readonly game: Game,
@@ -20,13 +20,13 @@ pub type App {
   // A dialog is only ever opened on purpose.
   claim every method except [open] { @dialog is none or @dialog == old @dialog }
 
-  // Time passes only at a step or a wait, and only goes back at an undo or a restart.
-  claim every method except [step, wait, undo, restart_room] {
+  // Time passes only at a step or a wait, and only goes back at an undo, a restart or a choice.
+  claim every method except [step, wait, undo, restart_room, choose_room] {
     stands_still((old @game).world, @game.world)
   }
 
   // A hint, a dialog or a no doesn't move a finger either.
-  claim every method except [step, wait, undo, restart_room, pick, confirm_swap] {
+  claim every method except [step, wait, undo, restart_room, choose_room, pick, confirm_swap] {
     identical(@game.world, (old @game).world)
   }
 
@@ -128,6 +128,17 @@ pub fn App.restart_room(edit self) {
 
   @cancel()
   @game.restart_room()
+}
+
+// The list of rooms stays open if this one hasn't been reached.
+pub fn App.choose_room(edit self, room: Size) {
+  claim if (old @game).records.rooms.get(room) is some(some(record)) {
+    @game.world == record.arrival.start and @game.visit == record.arrival and @dialog is none
+  } else {
+    identical(@game.now(), (old @game).now()) and @dialog == old @dialog
+  }
+
+  if @game.choose_room(room) { @cancel() }
 }
 
 pub fn App.give_hint(edit self) {

@@ -1,7 +1,16 @@
 import tasks
 import ./walkthrough { arriving_in }
 
-type Command = step(Direction) | wait | pick(Slot) | confirm | undo | restart | hint | cancel
+type Command =
+  | step(Direction)
+  | wait
+  | pick(Slot)
+  | confirm
+  | undo
+  | restart
+  | choose(u8)
+  | hint
+  | cancel
 
 // `ui.run` copies the app twice for each key, so a copy mustn't cost more as the game goes on.
 // This stops the test if one takes more than a few screens' worth of memory.
@@ -41,6 +50,7 @@ fn obey(edit app: App, command: Command) {
     :confirm => app.confirm_swap()
     :undo => app.undo()
     :restart => app.restart_room()
+    :choose(room) => app.choose_room(room % 8)
     :hint => app.give_hint()
     :cancel => app.cancel()
   }

@@ -43,10 +43,8 @@ pub fn show(game: Game) {
     })
 
     ui.column(() => for line in summary(game) { ui.label(line, align: :center) })
-    ui.label("q quit", style: Style { dim: true }, align: :center)
+    ui.label("z undo   m rooms   q quit", style: Style { dim: true }, align: :center)
   })
-
-  if ui.is_pressed(:char('q')) { ui.quit() }
 }
 
 fn summary(game: Game) -> List<Text> {

@@ -31,7 +31,7 @@ pub type Game {
 
   // Only a yes, or going back to an earlier moment, can refit the hand so that it can't move.
   // `advance` and `make_move` are private, and their callers answer for what they give them.
-  claim every method except [confirm_swap, undo, restart_room, advance, make_move] {
+  claim every method except [confirm_swap, undo, restart_room, choose_room, advance, make_move] {
     @world.fingers.hand() == (old @world).fingers.hand() or @world.can_move()
   }
 
@@ -164,4 +164,19 @@ pub fn Game.restart_room(edit self) {
 
   visit = Visit { start: @visit.start, earlier_moves: @move_count() + 1 }
   @advance(Snapshot { world: visit.start, visit })
+}
+
+// Goes back to the hand's latest arrival in this room. That isn't a move, but it can be undone.
+// Returns false if the hand has never been there.
+pub fn Game.choose_room(edit self, room: Size) -> Bool {
+  claim if (old @records).rooms.get(room) is some(some(record)) {
+    result and @world == record.arrival.start and @visit == record.arrival
+  } else {
+    not result and identical(@now(), (old self).now())
+  }
+
+  @risky_swap = none
+  some(some(record)) = @records.rooms.get(room) else return false
+  @advance(Snapshot { world: record.arrival.start, visit: record.arrival })
+  true
 }

@@ -4,7 +4,7 @@ import ./grid { Direction }
 import ./walkthrough
 import ./world { Swap, World }
 
-type Command = step(Direction) | wait | swap(Swap) | confirm | undo | restart
+type Command = step(Direction) | wait | swap(Swap) | confirm | undo | restart | choose(u8)
 
 // Random commands rarely get far, so each run starts part of the way along the walkthrough.
 fn partway(room: Int, words: Int) -> World {
@@ -22,6 +22,7 @@ fn obey(edit game: Game, command: Command) {
     :confirm => game.confirm_swap()
     :undo => _ = game.undo()
     :restart => game.restart_room()
+    :choose(room) => _ = game.choose_room(room % 9)
   }
 }
 

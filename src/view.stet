@@ -8,6 +8,7 @@ import ./game { Game }
 import ./grid { Direction }
 import ./hand_panel
 import ./legend
+import ./room_list
 import ./words
 import ./world { World }
 
@@ -48,7 +49,7 @@ pub fn show(edit app: App) {
     } else {
       margin = (Size((columns - screen_width) / 2), Size((rows - screen_height) / 2))
       ui.column(height: :fill, padding: margin, () => {
-        if app.game.world.is_home { ending.show(app.game) } else { play_screen(edit app) }
+        if app.game.world.is_home { ending_screen(edit app) } else { play_screen(edit app) }
       })
     }
   })
@@ -84,13 +85,26 @@ fn play_screen(edit app: App) {
     ui.spacer()
     ui.label(count(app.game))
     ui.label("arrows move   space wait   w a s d e f  pick two to swap", style: muted)
-    ui.label("z undo   r restart the room   h hint   ? help   q quit", style: muted)
+    ui.label("z undo   r restart the room   m rooms   h hint   ? help   q quit", style: muted)
   })
 
   play_keys(edit app)
   if app.game.risky_swap is not none { warning_dialog(edit app) }
   if app.dialog == :help { help_dialog(edit app) }
   if app.dialog == :quit { quit_dialog(edit app) }
+  if app.dialog == :rooms { room_list.show(edit app) }
+}
+
+fn ending_screen(edit app: App) {
+  ending.show(app.game)
+  going_back_keys(edit app)
+  if ui.is_pressed(:char('q')) { ui.quit() }
+  if app.dialog == :rooms { room_list.show(edit app) }
+}
+
+fn going_back_keys(edit app: App) {
+  if ui.is_pressed(:char('z')) or ui.is_pressed(:backspace) { app.undo() }
+  if ui.is_pressed(:char('m')) { app.open(:rooms) }
 }
 
 fn play_keys(edit app: App) {
@@ -105,7 +119,7 @@ fn play_keys(edit app: App) {
   }
 
   if ui.is_pressed(:char(' ')) { app.wait() }
-  if ui.is_pressed(:char('z')) or ui.is_pressed(:backspace) { app.undo() }
+  going_back_keys(edit app)
   if ui.is_pressed(:char('r')) { app.restart_room() }
   if ui.is_pressed(:char('h')) { app.give_hint() }
   if ui.is_pressed(:char('?')) { app.open(:help) }
