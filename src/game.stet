@@ -7,6 +7,9 @@ import ./records { Records }
 import ./visit { Visit }
 import ./world { Swap, World }
 
+// Something that the player did, and that changed the game. A swap has had any yes that it needed.
+pub type Action = step(Direction) | wait | swap(Swap) | undo | restart | choose(Size)
+
 // All that an undo puts back.
 pub data Snapshot { world: World, visit: Visit }
 
@@ -16,6 +19,8 @@ pub type Game {
   // How things stood before each change.
   pub readonly past: History<Snapshot>,
   pub readonly records: Records,
+  // Every change so far, even one that was undone. It's all that has to be saved (see `replay`).
+  pub readonly journal: History<Action>,
   // The swap that the player is being warned about.
   pub readonly risky_swap: Swap? = none,
 }
@@ -23,21 +28,55 @@ pub type Game {
   claim if @risky_swap is some(swap) { @world.refusal(swap) is none }
 
   // Every change can be undone, and nothing else is kept for undo.
-  claim every method except [undo] {
+  claim every method except [undo, repeat] {
     was = (old self).now()
     before = (old @past).items()
     @past.items() == if @now() == was { before } else { before + [was] }
   }
 
   // Only a yes, or going back to an earlier moment, can refit the hand so that it can't move.
-  // `advance` and `make_move` are private, and their callers answer for what they give them.
-  claim every method except [confirm_swap, undo, restart_room, choose_room, advance, make_move] {
+  // The last three are private, and their callers answer for what they give them.
+  claim every method except [
+    confirm_swap,
+    undo,
+    restart_room,
+    choose_room,
+    advance,
+    make_move,
+    repeat,
+  ] {
     @world.fingers.hand() == (old @world).fingers.hand() or @world.can_move()
   }
 
 pub fn Game.new(take world: World) -> Game {
   visit = Visit.new(world, 0)
-  Game { world, visit, past: History.new(), records: Records.new(visit) }
+  Game { world, visit, past: History.new(), records: Records.new(visit), journal: History.new() }
+}
+
+// Resumes a game by playing its journal again, so the rules hold of it as they do of any other.
+// Returns none if an action changes nothing, since no journal has one like that.
+pub fn Game.replay(take start: World, actions: [Action]) -> Game? {
+  var game = Game.new(start)
+  for done, action in actions {
+    game.repeat(action)
+    if game.journal.size == done { return none }
+  }
+
+  game
+}
+
+fn Game.repeat(edit self, action: Action) {
+  match action {
+    :step(direction) => _ = @step(direction)
+    :wait => @wait()
+    :swap(swap) => {
+      @swap(swap) catch _ { return }
+      @confirm_swap()
+    }
+    :undo => _ = @undo()
+    :restart => @restart_room()
+    :choose(room) => _ = @choose_room(room)
+  }
 }
 
 pub fn Game.now(self) -> Snapshot { Snapshot { world: @world, visit: @visit } }
@@ -46,17 +85,18 @@ pub fn Game.now(self) -> Snapshot { Snapshot { world: @world, visit: @visit } }
 pub fn Game.move_count(self) -> Size { @visit.total_moves() }
 
 // Only a change is kept, so that every undo does something.
-fn Game.advance(edit self, take next: Snapshot) {
+fn Game.advance(edit self, action: Action, take next: Snapshot) {
   @risky_swap = none
   before = @now()
   if next == before { return }
 
+  @journal.push(action)
   @past.push(before)
   (@world, @visit) = (next.world, next.visit)
 }
 
 // Counts the step, wait or swap that led to this world, unless it changed nothing.
-fn Game.make_move(edit self, take after: World) {
+fn Game.make_move(edit self, action: Action, take after: World) {
   @risky_swap = none
   if after == @world { return }
 
@@ -68,7 +108,7 @@ fn Game.make_move(edit self, take after: World) {
     @records.enter(visit)
   }
 
-  @advance(Snapshot { world: after, visit })
+  @advance(action, Snapshot { world: after, visit })
 }
 
 pub fn Game.step(edit self, direction: Direction) -> Move {
@@ -77,7 +117,7 @@ pub fn Game.step(edit self, direction: Direction) -> Move {
 
   var after = copy @world
   move = after.step(direction)
-  @make_move(after)
+  @make_move(:step(direction), after)
   move
 }
 
@@ -86,7 +126,7 @@ pub fn Game.wait(edit self) {
 
   var after = copy @world
   after.wait()
-  @make_move(after)
+  @make_move(:wait, after)
 }
 
 // Makes the swap at once if it's safe, and otherwise leaves it in `risky_swap`.
@@ -116,7 +156,7 @@ pub fn Game.swap(edit self, swap: Swap) {
   @risky_swap = none
   var after = copy @world
   after.swap(swap)
-  if after.can_move() { @make_move(after) } else { @risky_swap = swap }
+  if after.can_move() { @make_move(:swap(swap), after) } else { @risky_swap = swap }
 }
 
 pub fn Game.confirm_swap(edit self) {
@@ -128,7 +168,7 @@ pub fn Game.confirm_swap(edit self) {
   swap = @risky_swap else return
   var after = copy @world
   after.swap(swap) catch _ { panic("the world hasn't changed since this swap was tried") }
-  @make_move(after)
+  @make_move(:swap(swap), after)
 }
 
 pub fn Game.cancel_swap(edit self) {
@@ -148,6 +188,7 @@ pub fn Game.undo(edit self) -> Bool {
 
   @risky_swap = none
   Snapshot { world, visit } = @past.pop() else return false
+  @journal.push(:undo)
   (@world, @visit) = (world, visit)
   true
 }
@@ -163,7 +204,7 @@ pub fn Game.restart_room(edit self) {
   if @visit.moves == 0 { return }
 
   visit = Visit { start: @visit.start, earlier_moves: @move_count() + 1 }
-  @advance(Snapshot { world: visit.start, visit })
+  @advance(:restart, Snapshot { world: visit.start, visit })
 }
 
 // Goes back to the hand's latest arrival in this room. That isn't a move, but it can be undone.
@@ -177,6 +218,6 @@ pub fn Game.choose_room(edit self, room: Size) -> Bool {
 
   @risky_swap = none
   some(some(record)) = @records.rooms.get(room) else return false
-  @advance(Snapshot { world: record.arrival.start, visit: record.arrival })
+  @advance(:choose(room), Snapshot { world: record.arrival.start, visit: record.arrival })
   true
 }

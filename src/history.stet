@@ -35,3 +35,12 @@ pub fn History.pop(edit self) -> T? {
   self = copy link.earlier
   link.item
 }
+
+// Oldest first.
+pub fn History.list(self) -> List<T> {
+  claim identical(result[..], @items())
+
+  var rest = copy self, newest_first = List<T>()
+  while rest.pop() is some(item) { newest_first.push(item) }
+  newest_first.reversed()
+}

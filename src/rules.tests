@@ -1,6 +1,11 @@
 // Random play in the real rooms, with the rules in NOTES.md checked after each command.
-import ./game { Game }
+import random
+import ./factory
+import ./game { Action, Game }
 import ./grid { Direction }
+import ./hand { Socket }
+import ./helpers { crowded_factory, whole_hand }
+import ./room { Room }
 import ./walkthrough
 import ./world { Swap, World }
 
@@ -45,6 +50,11 @@ fn can_leave_square(world: World) -> Bool {
   })
 }
 
+fn expect_resumable(start: World, take game: Game) {
+  game.cancel_swap()
+  expect Game.replay(start, game.journal.list()) == game
+}
+
 test "no play breaks a rule" (head_start: u8, commands: List<Command>) {
   start = partway(each(0..walkthrough.solutions.size), head_start)
   var game = Game.new(start)
@@ -64,6 +74,97 @@ test "no play breaks a rule" (head_start: u8, commands: List<Command>) {
     if command is :swap(_) and after != before { expect can_leave_square(after) }
   }
 
+  expect_resumable(start, game)
   while game.undo() {}
   expect game.world == start
+}
+
+// The counts and the records, from the ticket's words. It keeps whole worlds, in plain lists.
+data ModelMoment { world: World, visit_start: World, moves: Int = 0, total: Int = 0 }
+type Model { moments: List<ModelMoment>, arrivals: Map<Int, ModelMoment>, scores: List<(Int, Int)> }
+
+fn Model.now(self) -> ModelMoment { @moments[@moments.size - 1] }
+
+// `after` is the world that a step, a wait or a swap has led to.
+fn Model.obey(edit self, command: Command, after: World) {
+  now = @now()
+  var next = copy now
+  match command {
+    :undo => if @moments.size > 1 { _ = @moments.pop() }
+    :restart => if now.world != now.visit_start or now.moves != 0 {
+      next = ModelMoment { ..now, world: now.visit_start, moves: 0, total: now.total + 1 }
+    }
+    :choose(room) => next = @arrivals.get(room % 9) else now
+    else => if after != now.world {
+      next = ModelMoment { ..now, world: after, moves: now.moves + 1, total: now.total + 1 }
+      if after.is_home and not now.world.is_home { @scores.push((after.spot.room, next.moves)) }
+      if after.spot.room > now.world.spot.room {
+        @scores.push((now.world.spot.room, next.moves))
+        next = ModelMoment { world: after, visit_start: after, total: next.total }
+        @arrivals[after.spot.room] = next
+      }
+    }
+  }
+
+  if next != now { @moments.push(next) }
+}
+
+fn random_command(edit rng: random.Rng) -> Command {
+  match rng.below(12) {
+    0 => :wait
+    1 => :swap(Swap { first: :socket(Socket.all[rng.below(5)]), second: :floor })
+    2 => :confirm
+    3 => :undo
+    4 => :restart
+    5 => :choose(u8(rng.below(4)))
+    else => :step(Direction.all[rng.below(4)])
+  }
+}
+
+// Rooms so small that random play crosses them many times, by routes of many lengths.
+fn short_factory() -> World {
+  rooms = [
+    Room { plan: ["@.X", ".m."] },
+    Room { plan: [".>X", "@.."] },
+    Room { plan: ["@X", ".X"] },
+  ]
+  World.new(rooms, whole_hand)
+}
+
+test "counts, bests and arrivals match a plain model, and the journal gives them back" (seed: u64) {
+  var rng = random.new(seed)
+  start = if each(true, false) { short_factory() } else { crowded_factory(edit rng) }
+  first = ModelMoment { world: start, visit_start: start }
+  var game = Game.new(start)
+  var model = Model { moments: [first], arrivals: Map.of_pairs([(0, first)]), scores: [] }
+  for _ in 0..150 {
+    command = random_command(edit rng)
+    obey(edit game, command)
+    model.obey(command, game.world)
+    now = model.now()
+    expect game.world == now.world and game.past.size == model.moments.size - 1
+    expect game.visit.moves == now.moves and game.move_count() == now.total
+    for room, record in game.records.rooms {
+      expect (record is not none) == model.arrivals.has(room)
+      expect record?.best
+        == model.scores.filter(score => score.0 == room).map(score => score.1).min()
+    }
+  }
+
+  expect_resumable(start, game)
+}
+
+test "a journal is refused if one of its actions would change nothing" {
+  idle = each(
+    Action.step(:north),
+    :wait,
+    :swap(Swap { first: :floor, second: :floor }),
+    :undo,
+    :restart,
+    :choose(0),
+    :choose(1),
+    :choose(8),
+  )
+  expect Game.replay(factory.start(), [:step(:east), :undo]) is not none
+  expect Game.replay(factory.start(), [:step(:east), :undo, idle]) is none
 }
