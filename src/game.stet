@@ -1,5 +1,6 @@
 // A game in progress. It stands between the player and the world, keeps the past for undo, and
 // holds back a swap that would strand the hand until the player has agreed to it.
+import bytes { Bytes }
 import ./grid { Direction }
 import ./hand { Move }
 import ./history { History }
@@ -9,6 +10,7 @@ import ./world { Swap, World }
 
 // Something that the player did, and that changed the game. A swap has had any yes that it needed.
 pub type Action = step(Direction) | wait | swap(Swap) | undo | restart | choose(Size)
+pub Action is Bytes { is_saved = true }
 
 // All that an undo puts back.
 pub data Snapshot { world: World, visit: Visit }

@@ -1,0 +1,52 @@
+// The bytes of a save: a head, and then a log of the journal's actions.
+//
+// The head gives the log's size and a checksum. A journal only grows, so a later log begins with
+// the earlier one, and a save is brought up to date in place. While that's under way the head is
+// marked as growing, and whatever follows the log is ignored.
+import bytes
+import crc
+import ./game { Action }
+
+// A save is replayed, so change this number if a room or a rule of play changes.
+pub const title = "Hand Returning to Work, save 1\n"
+pub const head_size = title.size + 8 + 1 + 4
+
+pub table Fault | message: Str {
+  not_a_save    | "it isn't a save of this game"
+  damaged       | "the save is damaged"
+}
+
+pub fn encode(actions: [Action]) -> List<u8> {
+  var log = List<u8>()
+  for action in actions { bytes.encode_to(action, edit log) }
+  log
+}
+
+pub fn decode(log: [u8]) -> List<Action> {
+  var actions = List<Action>(), at = 0
+  while at < log.size {
+    actions.push(bytes.try_decode_at<Action>(log, edit at) else fail Fault.damaged)
+  }
+
+  actions
+}
+
+pub fn head(log: [u8], is_growing: Bool) -> List<u8> {
+  var head = copy title.bytes
+  head.put_be64(u64(log.size))
+  head.push(if is_growing { 1 } else { 0 })
+  head.put_be32(crc.crc32(crc.crc32(0, head), log))
+  head
+}
+
+// The log that a file holds.
+pub fn log_in(contents: [u8]) -> List<u8> {
+  if not contents.starts_with(title) { fail Fault.not_a_save }
+  size = contents.be64(title.size) else fail Fault.damaged
+  if contents.size < head_size or size > u64(contents.size - head_size) { fail Fault.damaged }
+
+  (found, log) = (contents[..head_size], contents[head_size..][..Int(size)])
+  is_whole = contents.size == head_size + log.size and found == head(log, is_growing: false)
+  if not is_whole and found != head(log, is_growing: true) { fail Fault.damaged }
+  copy log
+}
