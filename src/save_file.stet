@@ -1,0 +1,91 @@
+// The file that the game is saved in. It's changed in place, and never replaced, so that one lock
+// on the file itself keeps out other copies of the program, whatever name they know it by.
+import io
+import ./game { Action, Game }
+import ./save_format { Fault, head, head_size, title }
+import ./world { World }
+
+// This is long enough for a copy that's just ending, or only looking, to let go.
+const lock_wait = 100ms
+
+pub type SaveFile {
+  pub readonly path: Path,
+  // The folder to make if it's missing.
+  folder: Path?,
+  // The open file, which holds the lock.
+  held: io.File? = none,
+}
+
+pub fn SaveFile.new(take path: Path, take folder: Path? = none) -> SaveFile {
+  SaveFile { path, folder }
+}
+
+// Whether this copy has a save that it can write to.
+pub fn SaveFile.is_held(self) -> Bool { @held is not none }
+
+// The saved game, or a new one if there's no save.
+pub fn SaveFile.resume(edit self, take start: World) -> Game {
+  _ = @make_if_missing() catch _ {}  // Play goes on, and `save` tries again.
+  file = io.open_to_write(@path, create: false) catch _ {
+    // A save that can only be read is still resumed, though it can't be locked or changed.
+    readable = io.open(@path) catch io.Error { reason: :missing | :not_folder, .. } {
+      return Game.new(start)
+    }
+
+    return read_game(readable, start)
+  }
+
+  lock(file)
+  game = read_game(file, start)
+  @held = file
+  game
+}
+
+// The file may have been removed or replaced since the last save, so this looks at it afresh.
+pub fn SaveFile.save(edit self, actions: [Action]) {
+  @make_if_missing()
+  file = io.open_to_write(@path, create: false)
+  is_held = @held is some(held) and held.stat().is_same_file(file.stat())
+  if not is_held { lock(file) }
+
+  (saved, log) = (read_log(file), save_format.encode(actions))
+  if not log.starts_with(saved) { fail Fault.another_game }
+  grow(file, saved, log)
+  if not is_held { @held = file }
+}
+
+fn SaveFile.make_if_missing(self) {
+  if io.exists(@path) { return }
+  if @folder is some(folder) { io.make_folders(folder) }
+
+  // If another copy gets there first, the lock decides between them.
+  io.save_new(@path, head([], is_growing: false)) catch io.Error { reason: :exists, .. } {}
+}
+
+fn lock(file: io.File) {
+  file.lock(lock_wait) catch io.Error { reason: :busy, .. } { fail Fault.in_use }
+}
+
+fn read_game(file: io.File, take start: World) -> Game {
+  Game.replay(start, save_format.decode(read_log(file))) else fail Fault.damaged
+}
+
+fn read_log(file: io.File) -> List<u8> {
+  // Something else may never end, or be far too large to read.
+  if file.stat().kind != :file { fail Fault.not_a_save }
+  if file.read_exact(0, title.size) != title.bytes { fail Fault.not_a_save }
+  save_format.log_in(file.read_all())
+}
+
+// Wherever this is cut short, the file holds either the saved log or the new one.
+fn grow(file: io.File, saved: [u8], log: [u8]) {
+  file.write_at(0, head(saved, is_growing: true))
+  file.sync()
+
+  file.resize(head_size + saved.size)  // An earlier try may have left something.
+  file.write_at(head_size + saved.size, log[saved.size..])
+  file.sync()
+
+  file.write_at(0, head(log, is_growing: false))
+  file.sync()
+}
