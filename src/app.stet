@@ -43,6 +43,8 @@ pub type App {
 
 pub fn App.new(take world: World) -> App { App { game: Game.new(world) } }
 
+pub fn App.resume(take game: Game) -> App { App { game } }
+
 // Drops the notice, a dialog, and a swap that's half chosen or waiting for a yes.
 pub fn App.cancel(edit self) {
   @picked = none

@@ -4,26 +4,67 @@
 import cli
 import io
 import screen_io { ScreenIo }
+import settings
+import tasks
 import terminal
 import extra/term_ui as ui
 import ./app { App }
+import ./autosave { Autosave, Progress }
 import ./factory
+import ./game { Game }
+import ./save_file { SaveFile }
 import ./view
 
 // A puzzle game in which a robot hand crosses a factory by rearranging its fingers.
-data Options is cli.Cli {}
+data Options {
+  save: cli.File?,  // keep the game in FILE, and not in hand/save under XDG_STATE_HOME
+}
+
+Options is cli.Cli { save as "--save FILE" }
 
 // How long the program has to finish after a signal such as SIGTERM.
 const time_to_stop = 5s
 
-// Takes over the terminal, runs the view until it ends, and then puts the terminal back.
-fn run_on_screen(edit app: App) -> ui.Ending {
+// Returns none if there's no home to keep a save in.
+fn save_file_for(options: Options) -> SaveFile? {
+  if options.save is some(file) { return SaveFile.new(file.path()) }
+
+  folder = try (settings.path("XDG_STATE_HOME/hand") else settings.path("HOME/.local/state/hand"))
+  SaveFile.new("{folder}/save", folder)
+}
+
+// Runs the view until it ends, and offers each change to be saved.
+fn play(take game: Game, changed: tasks.Notify) -> ui.Ending {
+  var app = App.resume(game)
+  ending = ui.run(
+    edit app,
+    ui.Options { uses_mouse: false, uses_alt: false, redraw_on: changed },
+    (edit draft, edit provider) => with ui.View = edit provider {
+      view.show(edit draft, Autosave.is_working())
+      Autosave.offer(draft.game.journal)
+    },
+  )
+
+  Autosave.stop()
+  ending
+}
+
+fn play_and_save(game: Game, edit file: SaveFile?) -> ui.Ending {
+  changed = tasks.Notify.new()
+  is_saved = file is some(found) and found.is_held()
+  with Autosave = Progress.new(game.journal, is_saved, changed) {
+    edit found = file else return play(game, changed)
+    (_, ending) = tasks.all(() => autosave.run(edit found, changed), () => play(game, changed))
+    autosave.finish(edit found) catch e { Log.line("hand: your latest moves aren't saved: {e}") }
+    ending
+  }
+}
+
+// Takes over the terminal for the game, and then puts it back. The last save comes before that, so
+// that a second Ctrl-C can't cut it short.
+fn run_on_screen(game: Game, edit file: SaveFile?) -> ui.Ending {
   (ending, received) = terminal.full_screen(time_to_stop, screen => with ScreenIo = screen.io() {
-    ui.run(
-      edit app,
-      ui.Options { uses_mouse: false, uses_alt: false },
-      (edit draft, edit provider) => with ui.View = edit provider { view.show(edit draft) },
-    )
+    play_and_save(game, edit file)
   })
 
   // If a signal stopped the program, it exits by that signal once main has returned.
@@ -31,10 +72,15 @@ fn run_on_screen(edit app: App) -> ui.Ending {
   ending
 }
 
-fn main() -> u8 {
-  _ = cli.read<Options>("hand") catch e { return cli.report(e) }
-  var app = App.new(factory.start())
-  ending = run_on_screen(edit app) catch e {
+pub fn main() -> u8 {
+  options = cli.read<Options>("hand") catch e { return cli.report(e) }
+  var file = save_file_for(options) catch e { return io.report(e.exit_code(), "hand: {e}") }
+  var game = Game.new(factory.start())
+  if edit file is some(found) {
+    game = found.resume(factory.start()) catch e { return io.report(1, "hand: {e}") }
+  }
+
+  ending = run_on_screen(game, edit file) catch e {
     return io.report(1, "hand: can't use the terminal: {e}")
   }
 

@@ -1,11 +1,12 @@
 // These tests run the real main on a fake terminal. Time is simulated, so waiting takes no time.
 import sockets { FakeSignals }
-import system { FakeEnv, FakeLog, FakeStdin, FakeStdout }
+import system { FakeDisk, FakeEnv, FakeLog, FakeStdin, FakeStdout }
 import unix { FakeTerminal }
 import extra/tui
 import ./walkthrough
 
-with Env = FakeEnv.new(),
+with Env = FakeEnv { vars: Map.of_pairs([("HOME", "/home/kim")]) },
+  Fs, Disk, FileInfo, FileControl = FakeDisk.new(),
   Log = FakeLog.new(),
   Signals = FakeSignals.new(),
   Stdin = FakeStdin { input: [], stays_open: true },
@@ -36,7 +37,7 @@ test "in a small window, the game runs on after a q, and ends well after a y" {
   Stdin.after(3s, "q")
   Stdin.after(4s, "y")
   expect main() == 0 and Terminal.mode is :normal
-  expect Stdin.scheduled.is_empty() and last_screen().trim() == "Quit and lose this game? y or n"
+  expect Stdin.scheduled.is_empty() and last_screen().trim() == "Quit? Your game is saved. y or n"
 }
 
 test "the game can be won from the keyboard" {

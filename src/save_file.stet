@@ -8,8 +8,15 @@ import ./world { World }
 // This is long enough for a copy that's just ending, or only looking, to let go.
 const lock_wait = 100ms
 
+// A file that's left alone.
+pub data Refused { name: Text, fault: Fault }
+
+pub Refused is Shown {
+  fn text(self) -> LogLine { "{@name}: {@fault.message}" }
+}
+
 pub type SaveFile {
-  pub readonly path: Path,
+  path: Path,
   // The folder to make if it's missing.
   folder: Path?,
   // The open file, which holds the lock.
@@ -49,7 +56,7 @@ pub fn SaveFile.save(edit self, actions: [Action]) {
   if not is_held { lock(file) }
 
   (saved, log) = (read_log(file), save_format.encode(actions))
-  if not log.starts_with(saved) { fail Fault.another_game }
+  if not log.starts_with(saved) { fail refused(file, :another_game) }
   grow(file, saved, log)
   if not is_held { @held = file }
 }
@@ -62,19 +69,24 @@ fn SaveFile.make_if_missing(self) {
   io.save_new(@path, head([], is_growing: false)) catch io.Error { reason: :exists, .. } {}
 }
 
+fn refused(file: io.File, fault: Fault) -> Refused { Refused { name: file.name, fault } }
+
 fn lock(file: io.File) {
-  file.lock(lock_wait) catch io.Error { reason: :busy, .. } { fail Fault.in_use }
+  file.lock(lock_wait) catch io.Error { reason: :busy, .. } { fail refused(file, :in_use) }
 }
 
 fn read_game(file: io.File, take start: World) -> Game {
-  Game.replay(start, save_format.decode(read_log(file))) else fail Fault.damaged
+  log = read_log(file)
+  actions = save_format.decode(log) catch fault { fail refused(file, fault) }
+  Game.replay(start, actions) else fail refused(file, :damaged)
 }
 
 fn read_log(file: io.File) -> List<u8> {
   // Something else may never end, or be far too large to read.
-  if file.stat().kind != :file { fail Fault.not_a_save }
-  if file.read_exact(0, title.size) != title.bytes { fail Fault.not_a_save }
-  save_format.log_in(file.read_all())
+  if file.stat().kind != :file { fail refused(file, :not_a_save) }
+  if file.read_exact(0, title.size) != title.bytes { fail refused(file, :not_a_save) }
+  contents = file.read_all()
+  save_format.log_in(contents) catch fault { fail refused(file, fault) }
 }
 
 // Wherever this is cut short, the file holds either the saved log or the new one.

@@ -45,19 +45,19 @@ test "a file that's refused is left alone" {
     (whole(save_format.encode(pacing(3))) + [0], Fault.damaged),
   )
   Fs.files["game"] = contents
-  expect resumed("game") fails Fault(found) and found == fault
-  expect save_at("game", pacing(5)) fails Fault(_)
+  expect resumed("game") fails Refused { name: "game", fault: found } and found == fault
+  expect save_at("game", pacing(5)) fails Refused { .. }
   expect Fs.files["game"] == contents and Fs.files.size == 1
 }
 
 test "a save is refused if its checksum is right, but it can't be played" {
   Fs.files["game"] = whole(each(copy "hello".bytes, save_format.encode([:undo])))
-  expect resumed("game") fails Fault.damaged
+  expect resumed("game") fails Refused { fault: :damaged, .. }
 }
 
 test "a folder, or a file that can't be read, is refused" {
   io.make_folders("folder")
-  expect resumed("folder") fails Fault.not_a_save
+  expect resumed("folder") fails Refused { fault: :not_a_save, .. }
   save_at("game", pacing(1))
   Fs.denied = ["game"]
   expect resumed("game") fails io.Error { reason: :denied, .. }
@@ -75,9 +75,9 @@ test "a save is in use, by any name, until its copy of the game ends" {
   _ = first.resume(factory.start())
   file_details.make_symlink("game", "link")
   for size in 1..=2 {
-    expect resumed("game") fails Fault.in_use
-    expect resumed("link") fails Fault.in_use
-    expect save_at("game", pacing(9)) fails Fault.in_use
+    expect resumed("game") fails Refused { fault: :in_use, .. }
+    expect resumed("link") fails Refused { fault: :in_use, .. }
+    expect save_at("game", pacing(9)) fails Refused { fault: :in_use, .. }
     first.save(pacing(size))
   }
 
@@ -92,7 +92,7 @@ test "a save that's removed is made again, and one that's put back is carried on
   file.save(pacing(2))
   if each(true, false) { io.remove("game") } else { io.save("game", backup) }
   file.save(pacing(3))
-  expect resumed("game") fails Fault.in_use
+  expect resumed("game") fails Refused { fault: :in_use, .. }
 
   _ = take file
   expect resumed("game") == pacing(3)
@@ -104,7 +104,7 @@ test "another game that turns up in the save's place is left alone" {
   io.make_folders("later")
   other = each(pacing(3), pacing(1) + [Action.restart])
   save_at("later/game", other)
-  expect late.save(pacing(2)) fails Fault.another_game
+  expect late.save(pacing(2)) fails Refused { fault: :another_game, .. }
   expect resumed("later/game") == other
 }
 

@@ -12,7 +12,7 @@ pub const title = "Hand Returning to Work, save 1\n"
 pub const head_size = title.size + 8 + 1 + 4
 
 // Why a file is left alone.
-pub table Fault | message: Str {
+pub table Fault | message: LogLine {
   not_a_save    | "it isn't a save of this game"
   damaged       | "the save is damaged"
   in_use        | "another copy of the game is using it"

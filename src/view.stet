@@ -27,8 +27,9 @@ table arrow_key(direction: Direction) -> Key {
   :south => :down
 }
 
-// This runs again after every key, so the state changes only inside a handler.
-pub fn show(edit app: App) {
+// This runs again after every key, so the state changes only inside a handler. `is_saved` is
+// false while saving fails.
+pub fn show(edit app: App, is_saved: Bool) {
   // A swap that was held back is only ever made in answer to the y key.
   claim before Game.confirm_swap(_) { last ui.is_pressed(key) returned true and key == :char('y') }
 
@@ -45,20 +46,36 @@ pub fn show(edit app: App) {
 
   ui.with_size((columns, rows) => {
     if columns < screen_width or rows < screen_height {
-      small_screen(edit app)
+      small_screen(edit app, is_saved)
     } else {
       margin = (Size((columns - screen_width) / 2), Size((rows - screen_height) / 2))
       ui.column(height: :fill, padding: margin, () => {
-        if app.game.world.is_home { ending_screen(edit app) } else { play_screen(edit app) }
+        if app.game.world.is_home {
+          ending_screen(edit app)
+        } else {
+          play_screen(edit app, is_saved)
+        }
       })
+
+      if not is_saved { ui.overlay(:bottom_right, not_saved_label) }
     }
   })
 }
 
+fn not_saved_label() {
+  ui.label("Not saved", style: Style { color: :red, bold: true })
+}
+
 // The game is paused, and all that the player can do is quit.
-fn small_screen(edit app: App) {
+fn small_screen(edit app: App, is_saved: Bool) {
   if app.dialog == :quit {
-    ui.text("Quit and lose this game? y or n")
+    ui.text(
+      if is_saved {
+        "Quit? Your game is saved. y or n"
+      } else {
+        "Quit and lose your latest moves? y or n"
+      }
+    )
     quit_keys(edit app)
     return
   }
@@ -67,12 +84,13 @@ fn small_screen(edit app: App) {
     "The game needs {screen_width} by {screen_height} characters. "
       + "Enlarge the window, or press q to quit."
   )
+  if not is_saved { not_saved_label() }
   if ui.is_pressed(:char('q')) {
     if app.game.world.is_home { ui.quit() } else { app.open(:quit) }
   }
 }
 
-fn play_screen(edit app: App) {
+fn play_screen(edit app: App, is_saved: Bool) {
   ui.row(height: :fixed(top_height), () => {
     room_panel(app.game.world)
     ui.panel("Hand", width: :fill, () => {
@@ -91,7 +109,7 @@ fn play_screen(edit app: App) {
   play_keys(edit app)
   if app.game.risky_swap is not none { warning_dialog(edit app) }
   if app.dialog == :help { help_dialog(edit app) }
-  if app.dialog == :quit { quit_dialog(edit app) }
+  if app.dialog == :quit { quit_dialog(edit app, is_saved) }
   if app.dialog == :rooms { room_list.show(edit app) }
 }
 
@@ -169,9 +187,9 @@ fn help_dialog(edit app: App) {
 }
 
 // The q key is right beside the sockets' keys, so it's easy to hit by mistake.
-fn quit_dialog(edit app: App) {
+fn quit_dialog(edit app: App, is_saved: Bool) {
   ui.dialog("quit", "Quit?", gap: 1, () => {
-    ui.text("The game isn't saved. Next time, you'll be back in the scrap bin.")
+    ui.text(if is_saved { "Your game is saved." } else { "Your latest moves aren't saved." })
     quit_keys(edit app)
     ui.key_help()
   })

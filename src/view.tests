@@ -15,8 +15,8 @@ const right = "\x1b[C"
 const left = "\x1b[D"
 const escape = "\x1b"
 
-fn render(edit session: ui.Session, edit app: App) -> Frame {
-  session.render((edit provider) => with ui.View = edit provider { show(edit app) })
+fn render(edit session: ui.Session, edit app: App, is_saved: Bool = true) -> Frame {
+  session.render((edit provider) => with ui.View = edit provider { show(edit app, is_saved) })
 }
 
 // Returns the text on the screen after these keys are typed.
@@ -31,7 +31,7 @@ fn screen_after(world: World, keys: [Str]) -> Text {
 }
 
 // A game in a window, for tests that look at it between keys.
-type Window { app: App, session: ui.Session, frame: Frame }
+type Window { app: App, session: ui.Session, frame: Frame, is_saved: Bool = true }
 
 fn Window.new(take world: World) -> Window {
   var app = App.new(world), session = ui.Session.new((80, 24))
@@ -41,12 +41,12 @@ fn Window.new(take world: World) -> Window {
 
 fn Window.press(edit self, keys: Str) {
   @session.send_keys(keys, uses_alt: false)
-  @frame = render(edit @session, edit @app)
+  @frame = render(edit @session, edit @app, @is_saved)
 }
 
 fn Window.resize(edit self, size: (Int, Int)) {
   @session.resize(size)
-  @frame = render(edit @session, edit @app)
+  @frame = render(edit @session, edit @app, @is_saved)
 }
 
 fn Window.text(self) -> Text { on_one_line(@frame.text()) }
@@ -386,7 +386,7 @@ test "a window that's too small pauses the game, and only takes q" {
 }
 
 const request = "The game needs 80 by 24 characters. Enlarge the window, or press q to quit."
-const question = "Quit and lose this game? y or n"
+const question = "Quit? Your game is saved. y or n"
 
 test "q asks in a small window too, and the question stays open through a resize" {
   var window = Window(factory.start())
@@ -671,4 +671,35 @@ test "a choice leaves something to undo just when it changes the factory or a co
   window.press("z")
   expect window.app.game.move_count() == moves_after_undo
   expect (window.message() == "There's nothing to undo.") == keys.is_empty()
+}
+
+test "while saving fails, each screen says so, and hides nothing else" {
+  (keys, size) = each(
+    ("", (80, 24)),
+    ("?", (80, 24)),
+    ("m", (80, 24)),
+    (right, (80, 24)),
+    ("", (120, 40)),
+    ("", (79, 24)),
+  )
+  var window = Window(one_room(["@X"], whole_hand))
+  window.press(keys)
+  window.resize(size)
+  saved = window.text()
+  window.is_saved = false
+  window.resize(size)
+  expect not saved.contains("Not saved") and window.text() == "{saved} Not saved"
+}
+
+test "the question about quitting says whether the game is saved" {
+  (is_saved, in_box, in_small_window) = each(
+    (true, "Your game is saved.", question),
+    (false, "Your latest moves aren't saved.", "Quit and lose your latest moves? y or n"),
+  )
+  var window = Window(corridor())
+  window.is_saved = is_saved
+  window.press("q")
+  expect window.text().contains(in_box)
+  window.resize((79, 24))
+  expect window.text() == in_small_window
 }

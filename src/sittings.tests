@@ -1,0 +1,252 @@
+// These tests start the program again and again, on a simulated machine.
+import unix
+import extra/tui
+import server/scenarios {
+  CommandResult, HostProcess, becomes_true, main_host, read_file, read_file_bytes, run_command,
+  set_disk_fault, start_command, wait, write_file,
+}
+import ./board
+import ./main
+import ./walkthrough { keys_for, solutions }
+
+fn on_machine(scene: fn()) {
+  scenarios.run(main.main, autostart: false, settings: ["HOME=/home/kim"], scene)
+}
+
+fn screen(player: HostProcess) -> Text {
+  var pane = tui.Pane.new(80, 24, 0)
+  _ = pane.push(player.terminal_output().bytes)
+  pane.frame(0).text()
+}
+
+// Types these keys, in the walkthrough's symbols, and waits for the screen to show the text.
+fn press(player: HostProcess, keys: Str, expected: Str) {
+  player.type_text(keys_for(keys))
+  expect becomes_true(1s, () => screen(player).contains(expected))
+}
+
+fn start(arguments: Str = "") -> HostProcess {
+  player = start_command(arguments, has_terminal: true)
+  press(player, "", "q quit")
+  player
+}
+
+fn finish(player: HostProcess, keys: Str = "qy", exit_code: Int = 0) {
+  player.type_text(keys_for(keys))
+  expect player.wait_for_exit(1s) == exit_code
+}
+
+// Whether the board shows the factory as these keys leave it, from the start of this room.
+fn shows(player: HostProcess, room: Int, keys: Str) -> Bool {
+  var world = walkthrough.arriving_in(room), drawing = tui.Frame.new((board.width, board.height))
+  walkthrough.play(edit world, keys)
+  board.draw(edit drawing, world)
+  lines = screen(player).lines().map(line => copy line)
+  every y, row in drawing.text().lines() { lines[y + 1].starts_with("│{row}") }
+}
+
+test "a game resumes with its history, and without a half-made swap or a warning" with scenarios {
+  on_machine(() => {
+    first = start()
+    press(first, ">> ds v w q", "Your game is saved.")
+    finish(first, "y")
+
+    second = start()
+    expect shows(second, 0, ">> ds v") and screen(second).contains("Moves: 4")
+    expect not screen(second).contains("Swap the")
+    press(second, "zzzz", "Moves: 0")
+    expect shows(second, 0, "")
+    press(second, "z", "There's nothing to undo.")
+    press(second, "de", "unable to move")
+    finish(second, "\x03", exit_code: 130)
+
+    third = start()
+    expect not screen(third).contains("unable to move")
+    press(third, "yz", "There's nothing to undo.")
+    expect shows(third, 0, "")
+  })
+}
+
+test "a finished game resumes at the ending, with its bests and its rooms" with scenarios {
+  set_time_limit(120s)
+  on_machine(() => {
+    finish(start(), "> r {solutions.join("")} q")
+    player = start()
+    expect screen(player).contains("You got back to work in 340 moves.")
+    expect screen(player).contains("Your best rooms add up to 338 moves.")
+    press(player, "z", "Moves: 92 (best 93)")
+    press(player, "m5", "Moves: 0 (best 29)")
+    expect shows(player, 4, "")
+  })
+}
+
+test "a signal or the end of the input loses nothing" with scenarios {
+  on_machine(() => {
+    first = start()
+    press(first, ">>", "Moves: 2")
+    if each<unix.SignalKind?>(:hup, :term, :int, none) is some(kind) {
+      first.signal(kind)
+    } else {
+      first.close_input()
+    }
+
+    expect first.wait_for_exit(1s) is not none
+    expect shows(start(), 0, ">>")
+  })
+}
+
+test "the save is under XDG_STATE_HOME, or else HOME, unless --save names it" with scenarios {
+  (arguments, path) = each(
+    ("", "/home/kim/.local/state/hand/save"),
+    ("XDG_STATE_HOME=", "/home/kim/.local/state/hand/save"),
+    ("XDG_STATE_HOME=/var/kim/state", "/var/kim/state/hand/save"),
+    ("XDG_STATE_HOME=/var/kim/state --save mine", "mine"),
+  )
+  on_machine(() => {
+    finish(start(arguments), "> qy")
+    expect main_host().edit_disk(disk => disk.files.size) == 1
+    expect shows(start("--save {path}"), 0, ">")
+  })
+}
+
+test "with no home, the game can be played but isn't saved" with scenarios {
+  on_machine(() => {
+    player = start("HOME=")
+    press(player, ">", "Moves: 1")
+    expect screen(player).contains("Not saved")
+    finish(player)
+  })
+}
+
+fn refusal(name: Str, reason: Str) -> CommandResult {
+  CommandResult { exit_code: 1, stderr: "hand: \"{name}\": {reason}\n" }
+}
+
+test "a file that isn't a save, or is damaged, is named and left alone" with scenarios {
+  on_machine(() => {
+    write_file("notes", "hello")
+    expect run_command("--save notes") == refusal("notes", "it isn't a save of this game")
+    expect read_file("notes") == "hello"
+
+    finish(start("--save real"), ">> ds vvv qy")
+    var changed = read_file_bytes("real") else panic("it was saved")
+    changed[changed.size / 2] ^= 1
+    write_file("real", changed)
+    expect run_command("--save real") == refusal("real", "the save is damaged")
+    expect read_file_bytes("real") == changed
+  })
+}
+
+fn kill(player: HostProcess) {
+  player.signal(:kill)
+  expect player.wait_for_exit(1s) is not none
+}
+
+test "a killed game resumes, and can be restarted and undone" with scenarios {
+  on_machine(() => {
+    first = start()
+    press(first, "{solutions[..2].join("")} ___", "Moves: 3")
+    wait(2s)
+    kill(first)
+
+    second = start()
+    expect shows(second, 2, "___") and screen(second).contains("Moves: 3")
+    press(second, "r", "Moves: 0")
+    expect shows(second, 2, "")
+    press(second, "z", "Moves: 3")
+    expect shows(second, 2, "___")
+  })
+}
+
+test "a kill loses at most a second, even if the keys never stop" with scenarios {
+  on_machine(() => {
+    first = start()
+    press(first, solutions[..2].join(""), "The sweeping hall")
+    for _ in 0..30 {
+      first.type_text(" ")
+      wait(100ms)
+    }
+
+    kill(first)
+    resumed = screen(start())
+    expect any moves in 20..=30 { resumed.contains("Moves: {moves}") }
+  })
+}
+
+test "a second copy is refused a save that's in use, but can have another" with scenarios {
+  on_machine(() => {
+    first = start("--save one")
+    in_use = refusal("one", "another copy of the game is using it")
+    expect run_command("--save one") == in_use
+    press(first, ">", "Moves: 1")
+    expect run_command("--save one") == in_use
+    expect shows(start("--save two"), 0, "")
+
+    wait(2s)
+    kill(first)
+    expect shows(start("--save one"), 0, ">")
+  })
+}
+
+test "of copies that start at once with no save, just one plays" with scenarios {
+  on_machine(() => {
+    players = List.filled_by(3, _ => start_command("", has_terminal: true))
+    wait(2s)
+    expect players.count(player => player.exit_code() == 1) == 2
+    expect players.count(player => screen(player).contains("Moves: 0")) == 1
+  })
+}
+
+test "with no folder the game isn't saved, until the folder is made" with scenarios {
+  on_machine(() => {
+    first = start("--save later/game")
+    press(first, ">", "Moves: 1")
+    expect shows(first, 0, ">") and screen(first).contains("Not saved")
+    press(first, "q", "Your latest moves aren't saved.")
+    first.resize(79, 24)
+    press(first, "", "Quit and lose your latest moves? y or n")
+    press(first, "n", "Enlarge the window")
+    first.resize(80, 24)
+    press(first, "", "Moves: 1")
+    expect screen(first).contains("Not saved")
+
+    write_file("later/other", "")
+    press(first, ">", "Moves: 2")
+    expect becomes_true(1s, () => not screen(first).contains("Not saved"))
+    finish(first)
+
+    second = start("--save later/game")
+    expect shows(second, 0, ">>") and screen(second).contains("Moves: 2")
+  })
+}
+
+test "a save that fails is tried again with no key, and a last failure is told" with scenarios {
+  on_machine(() => {
+    first = start()
+    set_disk_fault(:full)
+    press(first, ">", "Not saved")
+    set_disk_fault(:ok)
+    expect becomes_true(1s, () => not screen(first).contains("Not saved"))
+
+    set_disk_fault(:full)
+    finish(first, "> qy")
+    expect first.terminal_output().contains("hand: your latest moves aren't saved: ")
+    set_disk_fault(:ok)
+    expect shows(start(), 0, ">")
+  })
+}
+
+test "a kill or a failing disk at any point never spoils the save" with scenarios {
+  on_machine(() => {
+    simulate(() => {
+      first = start_command("", has_terminal: true)
+      first.type_text(keys_for(">"))
+      wait(100ms)
+      first.type_text(keys_for("> qy"))
+      if first.wait_for_exit(60s) is none { kill(first) }
+    })
+
+    second = start()
+    expect ["", ">", ">>"].any(keys => shows(second, 0, keys))
+  })
+}
