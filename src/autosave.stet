@@ -61,10 +61,9 @@ pub fn run(edit file: SaveFile, changed: tasks.Notify) {
   }
 }
 
-// Saves whatever `run` had left to do, even after a signal.
-pub fn finish(edit file: SaveFile) {
-  if Autosave.is_due() { as_cleanup(() => save_latest(edit file)) }
-}
+// Saves once more, even after a signal. With nothing left to do, the file may still have been
+// removed.
+pub fn finish(edit file: SaveFile) { as_cleanup(() => save_latest(edit file)) }
 
 fn save_latest(edit file: SaveFile) {
   // The screen only says that saving works again once a save has succeeded.

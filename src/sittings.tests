@@ -2,8 +2,8 @@
 import unix
 import extra/tui
 import server/scenarios {
-  CommandResult, HostProcess, becomes_true, main_host, read_file, read_file_bytes, run_command,
-  set_disk_fault, start_command, wait, write_file,
+  CommandResult, HostProcess, becomes_true, main_host, read_file, read_file_bytes, remove_file,
+  run_command, set_disk_fault, start_command, wait, write_file,
 }
 import ./board
 import ./main
@@ -233,6 +233,17 @@ test "a save that fails is tried again with no key, and a last failure is told" 
     expect first.terminal_output().contains("hand: your latest moves aren't saved: ")
     set_disk_fault(:ok)
     expect shows(start(), 0, ">")
+  })
+}
+
+test "a save that's removed after the last move is made again at the end" with scenarios {
+  on_machine(() => {
+    first = start("--save game")
+    press(first, ">", "Moves: 1")
+    wait(2s)
+    remove_file("game")
+    finish(first)
+    expect shows(start("--save game"), 0, ">")
   })
 }
 
