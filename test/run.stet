@@ -1,21 +1,22 @@
 // Types into the built program, PROGRAM, on a terminal of its own, and checks what it draws.
 //
-// It plays the first room. src/main.tests plays the whole game on a fake terminal.
+// It plays the first two rooms over several sittings, and then a very long game. src/main.tests
+// plays the whole game on a fake terminal.
 import exec
 import net
 import settings
 import tasks
 import extra/tui
 
-// Plays the program's output on `screen`, which is a terminal emulator, until that shows `text`.
-fn wait_for(terminal: net.Conn, edit screen: tui.Pane, text: Str) {
-  while not screen.frame(0).text().contains(text) {
-    output = tasks.limit_waits(10s, () => terminal.next()) catch _ { none }
-    _ = screen.push(output else panic("it didn't show {text}, but {screen.frame(0).text()}"))
-  }
-}
+const up = "\x1b[A"
+const down = "\x1b[B"
+const right = "\x1b[C"
+const left = "\x1b[D"
 
-fn main() {
+// `screen` is a terminal emulator.
+type Sitting { child: exec.Child, screen: tui.Pane }
+
+fn Sitting.new() -> Sitting {
   program = settings.text("PROGRAM") else panic("PROGRAM isn't set")
   options = exec.Start {
     input: :terminal,
@@ -26,21 +27,74 @@ fn main() {
   }
 
   :started(child) = exec.start("{program} --save game", options) else panic("it didn't start")
-  terminal = Exec.stream(child, :input) else panic("it has no terminal")
-  var screen = tui.Pane.new(80, 24, 0)
-  wait_for(terminal, edit screen, "→ crawl")
-  terminal.add("df".bytes)
-  wait_for(terminal, edit screen, "unable to move")
-  terminal.add("n".bytes)
+  Sitting { child, screen: tui.Pane.new(80, 24, 0) }
+}
 
-  // Fetch the magnet, climb out of the bin and crawl to the hatch.
-  (up, down, right) = ("\x1b[A", "\x1b[B", "\x1b[C")
-  terminal.add("{right.repeat(2)}ds{down.repeat(3)}swfd{up}{right.repeat(7)}".bytes)
-  terminal.add("{up}{right}{up}{up}{right}".bytes)
-  wait_for(terminal, edit screen, "The sorting line")
-  terminal.add("qy".bytes)
+fn Sitting.terminal(self) -> net.ConnId {
+  Exec.stream(@child, :input) else panic("it has no terminal")
+}
+
+// Types the keys, and plays the program's output on the screen until that shows `text`.
+fn Sitting.press(edit self, keys: Str, text: Str) {
+  @terminal().add(keys.bytes)
+  while not @screen.frame(0).text().contains(text) {
+    output = tasks.limit_waits(10s, () => @terminal().next()) catch _ { none }
+    _ = @screen.push(output else panic("it didn't show {text}, but {@screen.frame(0).text()}"))
+  }
+}
+
+fn Sitting.end(take self, keys: Str, exit_code: Int) {
+  @terminal().add(keys.bytes)
 
   // Read to the end, since it can't end while the terminal's buffer is full.
-  while tasks.limit_waits(10s, () => terminal.next()) is not none {}
-  if not exec.wait_for_end(child) is :exited(0) { panic("it didn't end cleanly") }
+  while tasks.limit_waits(10s, () => @terminal().next()) is not none {}
+  if exec.wait_for_end(@child) != :exited(exit_code) { panic("it didn't end cleanly") }
+}
+
+fn quit_after_first_room() {
+  var sitting = Sitting()
+  sitting.press("", "→ crawl")
+  sitting.press("df", "unable to move")
+
+  // Fetch the magnet, climb out of the bin and crawl to the hatch.
+  sitting.press("n{right.repeat(2)}ds{down.repeat(3)}swfd{up}{right.repeat(7)}", "Moves: 16")
+  sitting.press("{up}{right}{up}{up}{right}", "The sorting line")
+  sitting.end("qy", 0)
+}
+
+fn hang_up_after_second_room() {
+  var sitting = Sitting()
+  sitting.press("", "The sorting line")
+  sitting.press("wa{left}wawd{up.repeat(3)} {right} {right}{up} {right.repeat(2)}", "Moves: 15")
+  sitting.press("{up.repeat(4)}ad{left}asaf{left.repeat(3)}{down}{left.repeat(2)}", "Moves: 29")
+  sitting.press("{up.repeat(2)}{left.repeat(4)}", "The sweeping hall")
+  Net.close(sitting.terminal())
+  if exec.wait_for_end(take sitting.child) != :killed(1) { panic("it didn't end by SIGHUP") }
+}
+
+fn kill_after_long_wait() {
+  var sitting = Sitting()
+  sitting.press("", "The sweeping hall")
+  for batch in 1..=40 { sitting.press(" ".repeat(500), "Moves: {batch * 500}") }
+
+  Sitting().end("", 1)  // The save is in use.
+  _ = tasks.sleep(2s)
+  _ = exec.stop(take sitting.child, :kill, 10s)
+}
+
+// This takes a few hundredths of a second. The limit leaves room for a busy machine.
+fn resume_quickly() {
+  began = Clock.monotonic()
+  var sitting = Sitting()
+  sitting.press("", "Moves: 20000")
+  for undone in 1..=20 { sitting.press("z", "Moves: {20_000 - undone}") }
+  if Clock.monotonic() - began > 3s { panic("a long game is slow") }
+  sitting.end("\x03", 130)
+}
+
+fn main() {
+  quit_after_first_room()
+  hang_up_after_second_room()
+  kill_after_long_wait()
+  resume_quickly()
 }
