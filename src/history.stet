@@ -41,6 +41,11 @@ pub fn History.list(self) -> List<T> {
   claim identical(result[..], @items())
 
   var rest = copy self, newest_first = List<T>()
-  while rest.pop() is some(item) { newest_first.push(item) }
+  while rest.pop() is some(item) {
+    invariant identical(rest.items() + newest_first.reversed(), @items())
+
+    newest_first.push(item)
+  }
+
   newest_first.reversed()
 }

@@ -32,6 +32,15 @@ pub fn SaveFile.is_held(self) -> Bool { @held is not none }
 
 // The saved game, or a new one if there's no save.
 pub fn SaveFile.resume(edit self, take start: World) -> Game {
+  // Starting changes no file that's already there, so one that's refused stays as it was.
+  claim never uses files except [
+    files.read,
+    io.make_folders,
+    io.save_new,
+    io.open_to_write,
+    io.File.lock,
+  ]
+
   _ = @make_if_missing() catch _ {}  // Play goes on, and `save` tries again.
   file = io.open_to_write(@path, create: false) catch _ {
     // A save that can only be read is still resumed, though it can't be locked or changed.
@@ -50,6 +59,21 @@ pub fn SaveFile.resume(edit self, take start: World) -> Game {
 
 // The file may have been removed or replaced since the last save, so this looks at it afresh.
 pub fn SaveFile.save(edit self, actions: [Action]) {
+  // A file is only changed if it has been read as a save, and the new log keeps all of that one.
+  claim before grow(_, saved, log) {
+    last read_log returned found and found == saved and log.starts_with(found)
+  }
+
+  claim never uses files except [
+    files.read,
+    io.make_folders,
+    io.save_new,
+    io.open_to_write,
+    io.File.lock,
+    grow,
+  ]
+  claim if succeeds { grow returned _ }
+
   @make_if_missing()
   file = io.open_to_write(@path, create: false)
   is_held = @held is some(held) and held.stat().is_same_file(file.stat())

@@ -53,3 +53,9 @@ pub fn log_in(contents: [u8]) -> List<u8> {
   if not is_whole and found != head(log, is_growing: true) { fail Fault.damaged }
   copy log
 }
+
+// A whole save reads back, and so does a growing one, however much has been written after its log.
+pub proof fn reads_back(contents: [u8], log: [u8], rest: [u8]) {
+  claim if contents == head(log, is_growing: false) + log { log_in(contents) == log }
+  claim if contents == head(log, is_growing: true) + log + rest { log_in(contents) == log }
+}
