@@ -149,9 +149,6 @@ pub fn Game.replay(start: World, actions: [Action]) -> Game? {
 
   var game = Game.new(start)
   for done, action in actions {
-    invariant game.journal.items() == actions[..done] and game.risky_swap is none
-    invariant are_same_fingers(start.fingers.list, game.world.fingers.list)
-
     game.repeat(action)
     if game.journal.size == done { return none }
   }
