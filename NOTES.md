@@ -67,4 +67,5 @@
   fails as the program ends, a line on standard error says why, and the exit code is as usual.
 - If the save is removed during play, it's made again. If anything but an earlier save of the same game
   takes its place, that's left alone, and the game is "Not saved".
+- A save that can be read but not written is resumed, and the game is "Not saved".
 - With no `--save`, XDG_STATE_HOME or HOME, the game can be played, and is "Not saved".

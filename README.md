@@ -6,7 +6,12 @@ arm. Its fingers are its legs, its tools and its doorstops, and the arm wants fi
     stet build
     tmp/main
 
-It needs a UTF-8 terminal of at least 80 by 24, and looks best in 256 colors. It saves nothing.
+It needs a UTF-8 terminal of at least 80 by 24, and looks best in 256 colors.
+
+The game saves itself as you play, and the next start resumes it. The save is `hand/save` under
+XDG_STATE_HOME, or else under `~/.local/state`, and `--save FILE` uses FILE instead. If that's
+unreadable, damaged, not a save or in use, the program leaves it alone, says why and exits with 1.
+To begin afresh, with no bests, quit and remove the file.
 
 ## How to play
 The hand has a socket on each side, and one for a thumb. A finger pulls it only toward that finger's
@@ -29,6 +34,7 @@ The hand's panel says what each arrow would do, and if the machines would push y
 | two of `w` `a` `s` `d` `e` `f` | swap what's in two places: north, west, south, east, the thumb, the floor |
 | Esc | let go of a half-made swap |
 | `z` or Backspace, `r` | undo, restart the room |
+| `m` | list the rooms and your bests, and go back to one by its number |
 | `h`, `?`, `q` | hint, help, quit |
 
 For example, `d` `s` moves the east finger to the south socket, `f` `d` fits the finger that you're
@@ -39,7 +45,8 @@ These hold in any room, and not just in the game's eight. They start from a room
 player's commands, and stop short of what's drawn.
 
 - **Fingers.** Each has one place, and no two share a socket or a square. No step, swap or machine
-  loses a finger, adds one or changes its kind.
+  loses a finger, adds one or changes its kind, and nor does an undo, a restart, choosing a room or
+  resuming a game.
 - **Moves.** The hand can crawl, climb, leap or pull just when its fitted fingers and the real squares
   in front of it allow that, counting sweepers and whether a door is open. A leap lands only on clear
   ground. A step goes where it should, and a blocked one changes nothing. A step's message is "The
@@ -52,13 +59,22 @@ player's commands, and stop short of what's drawn.
   climb or leap ends on another square after the machines' turn. Pulling a lever never counts.
 - **Machines.** After a step or a wait the belts have one turn, then each sweeper has one, and then
   the exit is checked. Nothing moves between those turns, or after them. No other command moves the
-  machines, except by going back to an earlier moment. A belt carries its load one square if there's
+  machines, except by an undo, a restart or a choice. A belt carries its load one square if there's
   room, and a sweeper drives or turns around by the rules in NOTES.md. They never change the fitted
   fingers. Each moves the hand only onto clear ground, and leaves a finger only on floor, a switch, a
   belt or a tunnel of the same room.
 - **Exits.** An exit leads to the next room just when the hand has enough fingers. The arm takes a
   hand that reaches it with five, and never has one with fewer.
-- **Undo** takes back the last change. A restart goes back to the earliest moment in the same room.
+- **Going back.** Undo takes back the last change, counts and all, and only a change is kept for it. A
+  restart goes back to the start of the present visit. Choosing a room puts back the factory and the
+  ending's count from when a step or a wait last brought the hand there, and does nothing if none has.
+- **Counts and bests.** A step, a wait or a swap that changes the factory adds one to both counts, and
+  the room's count starts at 0 in each visit. A best is only ever set by the move that finishes its
+  room, to that count if it's lower. No command raises a best, or takes away a best or a reached room.
+- **Saving.** Each change to the game goes in a journal, as the action that made it, and a resumed game
+  has made just the actions that it was given. Starting writes to no file that's already there. A file
+  is only changed once it has been read as a save, and if the new journal's bytes begin with its own.
+  That the resumed game is the same as the saved one is only tested, and so is what reaches the disk.
 - **Quitting.** In a window of any size, an unfinished game quits only at a `y` to the question about
   quitting, and that `y` makes no swap. Ctrl-C and signals still end it at once.
 
@@ -79,10 +95,19 @@ entrance, or two fingers on a square. That's checked at run time, and the tests 
 - Which finger goes first where two belts meet, and that a full ring of belts stands still. Neither
   happens in these eight rooms. A slow model of the machines checks where everything ends up after a
   step or a wait, in those rooms and in random ones.
-- That a long game takes no more copying for each key than a short one.
+- That a long game takes no more copying for each key than a short one, and that the built game
+  resumes and takes keys quickly after 20,000 moves.
+- That replaying a journal gives back the whole game, after random play. A plain model checks the
+  counts, the bests and the rooms on the way. The screen's counts, the list of rooms and the ending's
+  sum are read back.
+- That quitting, Ctrl-C, a signal and a closed terminal lose nothing, that a kill loses at most a
+  second, and that no kill, power cut or failing disk spoils a save. Power cuts and disks are simulated.
+- That a damaged or busy save is refused, where the save goes, and when "Not saved" shows.
 - That the game can always be won. A walkthrough is played through the keyboard from start to end.
   Every exit but one takes all the fingers there are, and a full search of that one room shows that
-  the same kinds of finger always leave it. Inside a room you can get stuck, and then undo or restart.
+  the same kinds of finger always leave it. That covers a chosen room too, since it's as the hand once
+  came into it. Inside a room you can get stuck, and then undo or restart.
 
 The rooms are in src/factory.stet, the rules in src/hand.stet, src/world.stet and src/machines.stet,
-the terms that their claims use in src/terms.stet, and the spoilers in src/walkthrough.tests.
+the terms that their claims use in src/terms.stet, the save in src/save_file.stet and
+src/save_format.stet, and the spoilers in src/walkthrough.tests.
