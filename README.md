@@ -101,7 +101,8 @@ entrance, or two fingers on a square. That's checked at run time, and the tests 
   counts, the bests and the rooms on the way. The screen's counts, the list of rooms and the ending's
   sum are read back.
 - That quitting, Ctrl-C, a signal and a closed terminal lose nothing, that a kill loses at most a
-  second, and that no kill, power cut or failing disk spoils a save. Power cuts and disks are simulated.
+  second, and that no kill, power cut or failing disk spoils a save. Power cuts and disks are
+  simulated. A disk that garbles a sector as its power fails could still damage a save.
 - That a damaged or busy save is refused, where the save goes, and when "Not saved" shows.
 - That the game can always be won. A walkthrough is played through the keyboard from start to end.
   Every exit but one takes all the fingers there are, and a full search of that one room shows that
