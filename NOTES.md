@@ -1,8 +1,8 @@
 # Notes
 
 ## Open questions about the spec
-- Should `q` ask at the ending if saving has failed? For now it quits at once, as it always has there.
-  The ending shows "Not saved", and a line on standard error says so afterward.
+- Should `[` or `]` warn when it would leave the hand unable to move? The ticket says that one press does
+  it all, but also that it counts as a swap. For now it warns as any swap does, and takes a `y` (rule 3).
 
 ## Rules that must always hold
 1. Each finger is in exactly one socket or one place in the factory. None is lost, copied or changed,
@@ -16,12 +16,15 @@
 5. The arm takes the hand back only with five fingers.
 6. The game can always be won. However the player reached a room, it can be finished from its start,
    and so can any room that can be chosen.
-7. `q` alone never ends an unfinished game, and a `y` that answers the question about quitting never
-   makes a swap.
+7. `q` alone never ends an unfinished game, or any game while saving fails, and a `y` that answers the
+   question about quitting never makes a swap.
 8. A resumed game has just the position, counts, history, rooms and bests that were saved. A save that's
    refused is never changed, and a kill never spoils one.
 9. A best is a count with which the player really finished that room, and it never goes up. Undo takes
    away no best and no reached room.
+10. `[` and `]` move each side finger by one socket, and move nothing else.
+11. A game that was saved before there were `[` and `]` resumes just as it did, with its history and
+    bests, and can be played on and saved.
 
 ## Other rules
 - Settled by the owner: fingers are swapped only on floor, on a switch or in a doorway, and a swap takes
@@ -54,12 +57,18 @@
   The list takes only a reached room's digit, Esc and `m`.
 - The ending takes `z` or Backspace, `m` and `q`. A finished game resumes there.
 - A swap that would change nothing is refused, with a message.
+- Wherever these rules say "swap", a press of `[` or `]` is one too. It changes nothing if all four sides
+  hold the same kind of finger, or are all empty.
+- `[` and `]` drop a half-chosen swap, even when they're refused. They do nothing while a dialog or the
+  warning is open, in a small window, or at the ending.
 - In a window smaller than 80 by 24, the game pauses and asks for a larger one. There `q` shows
   "Quit? Your game is saved. y or n" instead, or "Quit and lose your latest moves? y or n" if saving has
   failed. Then `y` quits, `n` or Esc brings the request back, and the game's other keys do nothing.
 - That's the same question as in play, so it stays open through a resize. Asking it drops a swap that's
   half chosen or waiting for a yes, and closes the help or the list of rooms.
-- Once the hand is on its arm, `q` quits at once, in a window of any size.
+- Settled by the owner: once the hand is on its arm, `q` quits at once while saving works, and asks as it
+  does in play while saving fails, in a window of any size. `n` or Esc goes back to the ending.
+- If saving recovers while the question is open, it stays open, and says that the game is saved.
 - Messages, dialogs and unmade swaps aren't saved. Quitting, Ctrl-C and a closed terminal lose nothing,
   and a kill loses at most the last second's play.
 - A new game is saved as it begins, so its file is in use from then on. An empty file isn't a save.
