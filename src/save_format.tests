@@ -51,4 +51,7 @@ test "a save that was written by the first release with saves still opens" {
       + "c14bddc06f72c08ec5c1a3e382257fc090c0fab4c17ee6c06f72c07f0fc070efc1bfda01"
   ) else panic("it's hex")
   expect decode(log_in(concat(["Hand Returning to Work, save 1\n", after_title]))) == sample
+
+  // It can only be saved again if its actions are still written as they were.
+  expect whole(encode(sample))[title.size..] == after_title
 }

@@ -1,4 +1,5 @@
 // These tests start the program again and again, on a simulated machine.
+import codec
 import unix
 import extra/tui
 import server/scenarios {
@@ -77,6 +78,40 @@ test "a finished game resumes at the ending, with its bests and its rooms" with 
     press(player, "z", "Moves: 92 (best 93)")
     press(player, "m5", "Moves: 0 (best 29)")
     expect shows(player, 4, "")
+  })
+}
+
+// What the program wrote before it had [ and ], after two rooms of the walkthrough and three waits.
+fn earlier_save() -> List<u8> {
+  after_title = codec.from_hex(
+    "00000000000001c800b592c6c4c14bddc06f72c14bddc06f72c1a3e382257fc090c17ee6c05d23c17ee6c06f"
+      + "72c14bddc05d23c14bddc05d23c14bddc05d23c1a3e382257fc090c17ee6c05d23c17ee6c0eb49c1a3e38225"
+      + "7fc090c0fab4c17ee6c06f72c14bddc0eb49c14bddc06f72c14bddc06f72c14bddc06f72c14bddc06f72c14b"
+      + "ddc06f72c14bddc06f72c14bddc06f72c14bddc0eb49c14bddc06f72c14bddc0eb49c14bddc0eb49c14bddc0"
+      + "6f72c1a3e382257fc090c17ee6c047a3c17ee6c0eb49c14bddc047a3c1a3e382257fc090c17ee6c047a3c17e"
+      + "e6c0eb49c1a3e382257fc090c17ee6c06f72c17ee6c0eb49c14bddc0eb49c14bddc0eb49c14bddc0eb49c08e"
+      + "c5c14bddc06f72c08ec5c14bddc06f72c14bddc0eb49c08ec5c14bddc06f72c14bddc06f72c14bddc0eb49c1"
+      + "4bddc0eb49c14bddc0eb49c14bddc0eb49c1a3e382257fc090c17ee6c06f72c17ee6c047a3c14bddc047a3c1"
+      + "a3e382257fc090c17ee6c05d23c17ee6c047a3c1a3e382257fc090c0fab4c17ee6c047a3c14bddc047a3c14b"
+      + "ddc047a3c14bddc047a3c14bddc05d23c14bddc047a3c14bddc047a3c14bddc0eb49c14bddc0eb49c14bddc0"
+      + "47a3c14bddc047a3c14bddc047a3c14bddc047a3c08ec5c08ec5c08ec5"
+  ) else panic("it's hex")
+  concat(["Hand Returning to Work, save 1\n", after_title])
+}
+
+test "an earlier release's save resumes, with its history and bests, and grows" with scenarios {
+  on_machine(() => {
+    write_file("game", earlier_save())
+    first = start("--save game")
+    expect shows(first, 2, "___") and screen(first).contains("Moves: 3")
+    press(first, "m", "best 21")
+    expect screen(first).contains("best 35")
+    finish(first, "m _ qy")
+
+    second = start("--save game")
+    expect shows(second, 2, "____") and screen(second).contains("Moves: 4")
+    press(second, "zzzzz", "Moves: 34 (best 35)")
+    expect screen(second).contains("The sorting line")
   })
 }
 
