@@ -77,19 +77,18 @@ pub fn App.wait(edit self) {
 pub fn App.pick(edit self, slot: Slot) {
   // Two picks make the swap if it's safe, and otherwise raise the warning.
   claim if old @picked is some(first)
-      and (old @game).world.after_swap(Swap { first, second: slot }) returns after {
+      and (old @game).world.after_swap(:exchange(first, slot)) returns after {
     if after.can_move() {
       identical(@game.world, after)
     } else {
-      @game.risky_swap == Swap { first, second: slot } and identical(@game.world, (old @game).world)
+      @game.risky_swap == :exchange(first, slot) and identical(@game.world, (old @game).world)
     }
   }
 
   // A first pick is kept wherever the hand can swap. Neither it nor a refused swap changes
   // anything.
   claim if old @picked is none and (old @game).world.is_steady() { @picked == slot }
-  claim (old @picked is some(first)
-      and (old @game).world.refusal(Swap { first, second: slot }) is none)
+  claim (old @picked is some(first) and (old @game).world.refusal(:exchange(first, slot)) is none)
     or (identical(@game.world, (old @game).world) and @game.risky_swap is none)
 
   earlier = @picked
@@ -99,7 +98,7 @@ pub fn App.pick(edit self, slot: Slot) {
   } else if earlier is none {
     @picked = slot
   } else if earlier is some(first) and first != slot {
-    @game.swap(Swap { first, second: slot }) catch reason { @notice = words.refusal(reason) }
+    @game.swap(:exchange(first, slot)) catch reason { @notice = words.refusal(reason) }
   }
 }
 

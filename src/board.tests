@@ -70,7 +70,7 @@ test "a door is drawn open just when the hand can go through" {
 
   // It shuts behind the hand, unless a finger stays on the switch.
   expect picture(on_switch.after_step(:south), 2, 0) == "█{door}{door}█|████"
-  weighted = on_switch.after_swap(Swap { first: :socket(:thumb), second: :floor })
+  weighted = on_switch.after_swap(:exchange(:socket(:thumb), :floor))
   expect picture(weighted.after_step(:south), 2, 0) == expected
 }
 
@@ -100,7 +100,7 @@ test "a loose finger is drawn as the kind that the hand then picks up" {
   world = one_room(["@{symbol}"], Hand { east: :stiff })
   expect picture(world, 1, 0) == expected and drawn(world).style(4, 0).color == color_of(kind)
 
-  fitted = world.after_step(:east).after_swap(Swap { first: :floor, second: :socket(:west) })
+  fitted = world.after_step(:east).after_swap(:exchange(:floor, :socket(:west)))
   expect fitted.fingers.hand().west == kind
   expect picture(fitted.after_step(:west), 1, 0) == "    |   ."
 }

@@ -91,7 +91,7 @@ fn successors(world: World) -> List<World> {
   for socket in Socket.all {
     for other in [Slot.floor, Slot.socket(:thumb)] {
       var next = copy world
-      next.swap(Swap { first: :socket(socket), second: other }) catch _ { continue }
+      next.swap(:exchange(:socket(socket), other)) catch _ { continue }
       found.push(next)
     }
   }

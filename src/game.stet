@@ -7,11 +7,20 @@ import ./hand { Move }
 import ./history { History }
 import ./records { Records, keeps_achievements }
 import ./visit { Visit }
-import ./world { Swap, World }
+import ./world { Slot, Swap, World }
 
 // Something that the player did, and that changed the game. A swap has had any yes that it needed.
-pub type Action = step(Direction) | wait | swap(Swap) | undo | restart | choose(Size)
+pub type Action = step(Direction) | wait | swap(SlotPair) | undo | restart | choose(Size)
 pub Action is Bytes { is_saved = true }
+
+// An exchange, as saves have always held it.
+pub data SlotPair { first: Slot, second: Slot }
+
+fn action_for(swap: Swap) -> Action {
+  match swap {
+    :exchange(first, second) => :swap(SlotPair { first, second })
+  }
+}
 
 // All that an undo puts back.
 pub data Snapshot { world: World, visit: Visit }
@@ -162,8 +171,8 @@ fn Game.repeat(edit self, action: Action) {
   match action {
     :step(direction) => _ = @step(direction)
     :wait => @wait()
-    :swap(swap) => {
-      @swap(swap) catch _ { return }
+    :swap(pair) => {
+      @swap(:exchange(pair.first, pair.second)) catch _ { return }
       @confirm_swap()
     }
     :undo => _ = @undo()
@@ -238,7 +247,7 @@ pub fn Game.wait(edit self) {
 
 // Makes the swap at once if it's safe, and otherwise leaves it in `risky_swap`.
 pub fn Game.swap(edit self, swap: Swap) {
-  claim is_journaled(old self, self, :swap(swap))
+  claim is_journaled(old self, self, action_for(swap))
 
   // A swap that goes through by itself leaves the hand a way to go.
   claim identical(@world, old @world) or @world.can_move()
@@ -246,8 +255,8 @@ pub fn Game.swap(edit self, swap: Swap) {
   // An allowed swap is never dropped: it's either made or warned about.
   claim fails == ((old @world).refusal(swap) is not none)
   claim if fails { identical(@world, old @world) and @risky_swap is none }
-  claim if succeeds and @risky_swap is none {
-    @world.finger_in(swap.first) == (old @world).finger_in(swap.second)
+  claim if succeeds and @risky_swap is none and swap is :exchange(first, second) {
+    @world.finger_in(first) == (old @world).finger_in(second)
   }
 
   // The warning comes just when it's true, and a safe swap is made with nothing else changed.
@@ -265,20 +274,20 @@ pub fn Game.swap(edit self, swap: Swap) {
   @risky_swap = none
   var after = copy @world
   after.swap(swap)
-  if after.can_move() { @make_move(:swap(swap), after) } else { @risky_swap = swap }
+  if after.can_move() { @make_move(action_for(swap), after) } else { @risky_swap = swap }
 }
 
 pub fn Game.confirm_swap(edit self) {
   // A yes makes the swap that was warned about, once, and does nothing if there's no warning.
   claim if old @risky_swap is some(held) { identical(@world, (old @world).after_swap(held)) }
   claim if old @risky_swap is none { identical(@world, old @world) }
-  claim if old @risky_swap is some(held) { is_journaled(old self, self, :swap(held)) }
+  claim if old @risky_swap is some(held) { is_journaled(old self, self, action_for(held)) }
   claim @risky_swap is none
 
   swap = @risky_swap else return
   var after = copy @world
   after.swap(swap) catch _ { panic("the world hasn't changed since this swap was tried") }
-  @make_move(:swap(swap), after)
+  @make_move(action_for(swap), after)
 }
 
 pub fn Game.cancel_swap(edit self) {

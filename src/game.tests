@@ -7,14 +7,14 @@ const from_east = Slot.socket(:east)
 
 test "a safe swap needs no warning" {
   var game = Game.new(one_room([".@."], Hand { east: :stiff }))
-  game.swap(Swap { first: from_east, second: :socket(:west) })
+  game.swap(:exchange(from_east, :socket(:west)))
   expect game.risky_swap is none and game.world.fingers.hand() == Hand { west: :stiff }
 }
 
 test "a swap that would strand the hand waits for a yes" {
   // The finger would be on the floor, in the thumb, or facing a wall, steel or a pit.
   second = each(Slot.floor, :socket(:thumb), :socket(:north), :socket(:west), :socket(:south))
-  swap = Swap { first: from_east, second }
+  swap = Swap.exchange(from_east, second)
   var game = Game.new(one_room(["M@.", "#O#", "#.#"], Hand { east: :stiff }))
   game.swap(swap)
   expect game.risky_swap == swap and game.world.fingers.hand() == Hand { east: :stiff }
@@ -26,13 +26,13 @@ test "a swap that would strand the hand waits for a yes" {
 
 test "giving up the thumb is risky when a ladder is the only way" {
   var game = Game.new(one_room(["@H"], Hand { east: :springy, thumb: :stiff }))
-  game.swap(Swap { first: :socket(:thumb), second: :floor })
+  game.swap(:exchange(:socket(:thumb), :floor))
   expect game.risky_swap is not none
 }
 
 test "facing a belt that only brings the hand back is no way to move" {
   var game = Game.new(one_room([">@."], Hand { east: :stiff }))
-  game.swap(Swap { first: from_east, second: :socket(:west) })
+  game.swap(:exchange(from_east, :socket(:west)))
   expect game.risky_swap is not none
 }
 
@@ -43,7 +43,7 @@ test "pulling a lever is no way to move, even if a sweeper would shove the hand 
   }
 
   var game = Game.new(World.new([room], Hand { east: :stiff, thumb: :stiff }))
-  game.swap(Swap { first: from_east, second: :socket(:north) })
+  game.swap(:exchange(from_east, :socket(:north)))
   expect game.risky_swap is not none
 
   game.confirm_swap()
@@ -52,7 +52,7 @@ test "pulling a lever is no way to move, even if a sweeper would shove the hand 
 
 test "a warning lapses at a no, or at a step" {
   var game = Game.new(one_room(["@.."], Hand { east: :stiff }))
-  game.swap(Swap { first: from_east, second: :floor })
+  game.swap(:exchange(from_east, :floor))
   if each(true, false) { game.cancel_swap() } else { _ = game.step(:east) }
   game.confirm_swap()
   expect game.world.fingers.hand() == Hand { east: :stiff }
@@ -65,7 +65,7 @@ test "undo takes back steps, waits and swaps, and skips what changed nothing" {
   _ = game.step(:north)
   _ = game.step(:east)
   game.wait()
-  game.swap(Swap { first: from_east, second: :floor })
+  game.swap(:exchange(from_east, :floor))
   game.confirm_swap()
   for x in [3, 2, 0] { expect game.undo() and game.world.spot.x == x }
   expect game.world == start and not game.undo()
@@ -74,7 +74,7 @@ test "undo takes back steps, waits and swaps, and skips what changed nothing" {
 test "a warning lapses at an undo" {
   var game = Game.new(one_room(["@.."], Hand { east: :stiff }))
   _ = game.step(:east)
-  game.swap(Swap { first: from_east, second: :floor })
+  game.swap(:exchange(from_east, :floor))
   expect game.undo() and game.risky_swap is none
 }
 
@@ -87,7 +87,7 @@ test "a restart goes back to this room's entrance, and can be undone" {
   expect game.world == entered
 
   _ = game.step(:east)
-  game.swap(Swap { first: from_east, second: :floor })
+  game.swap(:exchange(from_east, :floor))
   played = game.world
   game.restart_room()
   expect game.world == entered

@@ -35,7 +35,7 @@ test "a belt can deliver the hand to its arm" {
 test "a blocked move and a swap don't move the belts" {
   var world = with_riders(["@#>>."], [(:springy, 2, 0)])
   _ = world.step(:east)
-  world.swap(Swap { first: :socket(:east), second: :socket(:west) })
+  world.swap(:exchange(:socket(:east), :socket(:west)))
   expect world.loose_spots() == [at(2, 0)]
 }
 
@@ -120,7 +120,7 @@ test "a sweeper doesn't push one finger onto another" {
 test "the hand and the finger under it are shoved together or not at all" {
   (plan, x) = each((".@.", 2), (".@:", 1))
   var world = with_sweeper([plan], 0)
-  world.swap(Swap { first: :socket(:thumb), second: :floor })
+  world.swap(:exchange(:socket(:thumb), :floor))
   world.wait()
   expect world.spot == at(x, 0) and world.loose_spots() == [at(x, 0)]
 }

@@ -170,7 +170,7 @@ fn wander(start: World, edit rng: random.Rng) {
     expect_same_as_model(now)
     match rng.below(6) {
       0 => now.wait()
-      1 => now.swap(Swap { first: :socket(:thumb), second: :floor }) catch _ {}
+      1 => now.swap(:exchange(:socket(:thumb), :floor)) catch _ {}
       else => _ = now.step(Direction.all[rng.below(4)])
     }
   }

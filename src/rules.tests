@@ -1,7 +1,7 @@
 // Random play in the real rooms, with the rules in NOTES.md checked after each command.
 import random
 import ./factory
-import ./game { Action, Game }
+import ./game { Action, Game, SlotPair }
 import ./grid { Direction }
 import ./hand { Socket }
 import ./helpers { crowded_factory, whole_hand }
@@ -112,7 +112,7 @@ fn Model.obey(edit self, command: Command, after: World) {
 fn random_command(edit rng: random.Rng) -> Command {
   match rng.below(12) {
     0 => :wait
-    1 => :swap(Swap { first: :socket(Socket.all[rng.below(5)]), second: :floor })
+    1 => :swap(:exchange(:socket(Socket.all[rng.below(5)]), :floor))
     2 => :confirm
     3 => :undo
     4 => :restart
@@ -158,7 +158,7 @@ test "a journal is refused if one of its actions would change nothing" {
   idle = each(
     Action.step(:north),
     :wait,
-    :swap(Swap { first: :floor, second: :floor }),
+    :swap(SlotPair { first: :floor, second: :floor }),
     :undo,
     :restart,
     :choose(0),

@@ -1,10 +1,10 @@
 import codec
-import ./world { Swap }
+import ./game { SlotPair }
 
 const sample: List<Action> = [
   :step(:east),
   :wait,
-  :swap(Swap { first: :socket(:east), second: :floor }),
+  :swap(SlotPair { first: :socket(:east), second: :floor }),
   :undo,
   :restart,
   :choose(1),

@@ -71,12 +71,17 @@ spec fn World.content(self, slot: Slot) -> Kind? {
 }
 
 spec fn World.may_swap(self, swap: Swap) -> Bool {
-  first = @content(swap.first)
-  second = @content(swap.second)
-  not @is_home and first != second and match @tile(@spot) {
+  match swap {
+    :exchange(first, second) => @may_exchange(first, second)
+  }
+}
+
+spec fn World.may_exchange(self, first: Slot, second: Slot) -> Bool {
+  (in_first, in_second) = (@content(first), @content(second))
+  not @is_home and in_first != in_second and match @tile(@spot) {
     :floor | :switch(_) => true
-    :door(_) => (swap.first != :floor or second is none or second == :stiff)
-      and (swap.second != :floor or first is none or first == :stiff)
+    :door(_) => (first != :floor or in_second is none or in_second == :stiff)
+      and (second != :floor or in_first is none or in_first == :stiff)
     else => false
   }
 }

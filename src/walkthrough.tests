@@ -36,7 +36,7 @@ table slot_for(symbol: u8) -> Slot? {
 pub fn play(edit world: World, solution: Str) {
   for word in solution.words() {
     if slot_for(word[0]) is some(first) and slot_for(word[1]) is some(second) {
-      world.swap(Swap { first, second })
+      world.swap(:exchange(first, second))
       expect world.can_move()  // A warning would stop the keys that follow.
       continue
     }

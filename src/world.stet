@@ -10,7 +10,7 @@ import ./room { Circuit, Room, Sweeper, Tile }
 pub type Slot = socket(Socket) | floor
 
 // An exchange of whatever two slots hold.
-pub data Swap { first: Slot, second: Slot }
+pub type Swap = exchange(Slot, Slot)
 pub type Refusal = unsteady | no_change | weak_doorstop
 
 pub type World {
@@ -270,17 +270,21 @@ pub fn World.refusal(self, swap: Swap) -> Refusal? {
   claim (result is none) == @may_swap(swap)
 
   if not @is_steady() { return :unsteady }
-  if @finger_in(swap.first) == @finger_in(swap.second) { return :no_change }
-  if @tile(@spot) is :door(_) and @put_down_by(swap) is some(kind) and kind != :stiff {
-    return :weak_doorstop
+  match swap {
+    :exchange(first, second) => {
+      if @finger_in(first) == @finger_in(second) { return :no_change }
+      if @tile(@spot) is :door(_) and @put_down_by(first, second) is some(kind) and kind != :stiff {
+        return :weak_doorstop
+      }
+    }
   }
 
   none
 }
 
-fn World.put_down_by(self, swap: Swap) -> Kind? {
-  if swap.first == :floor { return @finger_in(swap.second) }
-  if swap.second == :floor { return @finger_in(swap.first) }
+fn World.put_down_by(self, first: Slot, second: Slot) -> Kind? {
+  if first == :floor { return @finger_in(second) }
+  if second == :floor { return @finger_in(first) }
   none
 }
 
@@ -289,18 +293,20 @@ pub fn World.swap(edit self, swap: Swap) {
   claim fails == ((old self).refusal(swap) is not none)
   claim if fails { identical(self, old self) }
   claim identical(self, World { ..old self, fingers: @fingers })
-  claim if succeeds {
-    @finger_in(swap.first) == (old self).finger_in(swap.second)
-      and @finger_in(swap.second) == (old self).finger_in(swap.first)
+  claim if succeeds and swap is :exchange(first, second) {
+    @finger_in(first) == (old self).finger_in(second)
+      and @finger_in(second) == (old self).finger_in(first)
   }
 
   // Every other finger stays where it is, even on a belt.
   claim every place: Place {
-    if place != @place(swap.first) and place != @place(swap.second) {
+    if swap is :exchange(first, second) and place != @place(first) and place != @place(second) {
       @fingers.at(place) == (old @fingers).at(place)
     }
   }
 
   if @refusal(swap) is some(reason) { fail reason }
-  @fingers.exchange(@place(swap.first), @place(swap.second))
+  match swap {
+    :exchange(first, second) => @fingers.exchange(@place(first), @place(second))
+  }
 }

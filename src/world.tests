@@ -55,32 +55,32 @@ test "the arm takes five fingers, and not four" {
 
 test "a finger that's put down stays there, and can be fetched" {
   var world = one_room(["@."], Hand { east: :stiff, west: :springy, thumb: :magnetic })
-  world.swap(Swap { first: :socket(:thumb), second: :floor })
+  world.swap(:exchange(:socket(:thumb), :floor))
   _ = world.step(:east)
   expect world.fingers.at(:ground(at(0, 0))) == :magnetic and world.finger_in(:floor) is none
 
   _ = world.step(:west)
-  world.swap(Swap { first: :floor, second: :socket(:north) })
+  world.swap(:exchange(:floor, :socket(:north)))
   expect world.fingers.hand() == Hand { east: :stiff, west: :springy, north: :magnetic }
 }
 
 test "fingers can't be changed while the hand is holding on" {
   var world = one_room([each("@:", "@M", "@H", "@X")], Hand { east: :magnetic, thumb: :stiff })
   _ = world.step(:east)
-  expect world.swap(Swap { first: :socket(:east), second: :socket(:west) }) fails :unsteady
+  expect world.swap(:exchange(:socket(:east), :socket(:west))) fails :unsteady
 }
 
 test "a swap of like for like is refused" {
   var world = one_room(["@."], Hand { east: :stiff, west: :stiff })
-  expect world.swap(Swap { first: :socket(:east), second: :socket(:west) }) fails :no_change
-  expect world.swap(Swap { first: :socket(:north), second: :floor }) fails :no_change
+  expect world.swap(:exchange(:socket(:east), :socket(:west))) fails :no_change
+  expect world.swap(:exchange(:socket(:north), :floor)) fails :no_change
 }
 
 fn walk(edit world: World, direction: Direction, steps: Int) {
   for _ in 0..steps { expect world.step(direction).travels() }
 }
 
-const thumb_and_floor = Swap { first: :socket(:thumb), second: :floor }
+const thumb_and_floor = Swap.exchange(:socket(:thumb), :floor)
 
 test "a door shuts when the hand leaves the switch" {
   var world = one_room(["@a.A."], whole_hand)
@@ -108,7 +108,7 @@ test "a switch in an earlier room opens nothing" {
 
 test "a doorstop lets the hand take every finger through" {
   var world = one_room(["@a.AX"], whole_hand)
-  south_and_floor = Swap { first: :socket(:south), second: :floor }
+  south_and_floor = Swap.exchange(:socket(:south), :floor)
   walk(edit world, :east, 1)
   world.swap(south_and_floor)
   walk(edit world, :east, 2)
@@ -124,7 +124,7 @@ test "a doorstop lets the hand take every finger through" {
 test "only a stiff finger can be left in a doorway" {
   var world = one_room(["@aA"], Hand { east: :stiff, thumb: each(Kind.magnetic, Kind.springy) })
   walk(edit world, :east, 2)
-  swap = each(thumb_and_floor, Swap { first: :floor, second: :socket(:thumb) })
+  swap = each(thumb_and_floor, Swap.exchange(:floor, :socket(:thumb)))
   expect world.swap(swap) fails :weak_doorstop
-  world.swap(Swap { first: :socket(:thumb), second: :socket(:west) })
+  world.swap(:exchange(:socket(:thumb), :socket(:west)))
 }
