@@ -7,10 +7,18 @@ import ./hand { Move }
 import ./history { History }
 import ./records { Records, keeps_achievements }
 import ./visit { Visit }
-import ./world { Slot, Swap, World }
+import ./world { Rotation, Slot, Swap, World }
 
 // Something that the player did, and that changed the game. A swap has had any yes that it needed.
-pub type Action = step(Direction) | wait | swap(SlotPair) | undo | restart | choose(Size)
+pub type Action =
+  | step(Direction)
+  | wait
+  | swap(SlotPair)
+  | rotate(Rotation)
+  | undo
+  | restart
+  | choose(Size)
+
 pub Action is Bytes { is_saved = true }
 
 // An exchange, as saves have always held it.
@@ -19,6 +27,7 @@ pub data SlotPair { first: Slot, second: Slot }
 fn action_for(swap: Swap) -> Action {
   match swap {
     :exchange(first, second) => :swap(SlotPair { first, second })
+    :rotate(rotation) => :rotate(rotation)
   }
 }
 
@@ -82,7 +91,7 @@ pub type Game {
   }
 
   // Only a yes, or going back to an earlier moment, can refit the hand so that it can't move.
-  // The last three are private, and their callers answer for what they give them.
+  // The last four are private, and their callers answer for what they give them.
   claim every method except [
     confirm_swap,
     undo,
@@ -91,6 +100,7 @@ pub type Game {
     advance,
     make_move,
     repeat,
+    repeat_swap,
   ] {
     @world.fingers.hand() == (old @world).fingers.hand() or @world.can_move()
   }
@@ -171,14 +181,20 @@ fn Game.repeat(edit self, action: Action) {
   match action {
     :step(direction) => _ = @step(direction)
     :wait => @wait()
-    :swap(pair) => {
-      @swap(:exchange(pair.first, pair.second)) catch _ { return }
-      @confirm_swap()
-    }
+    :swap(pair) => @repeat_swap(:exchange(pair.first, pair.second))
+    :rotate(rotation) => @repeat_swap(:rotate(rotation))
     :undo => _ = @undo()
     :restart => @restart_room()
     :choose(room) => _ = @choose_room(room)
   }
+}
+
+// A swap in the journal has had any yes that it needed.
+fn Game.repeat_swap(edit self, swap: Swap) {
+  claim is_journaled(old self, self, action_for(swap)) and @risky_swap is none
+
+  @swap(swap) catch _ { return }
+  @confirm_swap()
 }
 
 pub fn Game.now(self) -> Snapshot { Snapshot { world: @world, visit: @visit } }

@@ -24,6 +24,22 @@ test "a swap that would strand the hand waits for a yes" {
   expect not game.world.can_move()
 }
 
+test "a rotation that would strand the hand waits for a yes, and is resumed without one" {
+  (swap, hand) = each(
+    (Swap.rotate(:clockwise), Hand { south: :stiff }),
+    (Swap.rotate(:counterclockwise), Hand { north: :stiff }),
+  )
+  start = one_room(["@."], Hand { east: :stiff })
+  var game = Game.new(start)
+  game.swap(swap)
+  expect game.risky_swap == swap and game.world == start and game.journal.size == 0
+
+  game.confirm_swap()
+  expect game.world.fingers.hand() == hand and game.move_count() == 1
+  expect Game.replay(start, game.journal.list()) == game
+  expect game.undo() and game.world == start
+}
+
 test "giving up the thumb is risky when a ladder is the only way" {
   var game = Game.new(one_room(["@H"], Hand { east: :springy, thumb: :stiff }))
   game.swap(:exchange(:socket(:thumb), :floor))

@@ -3,11 +3,11 @@ import random
 import ./factory
 import ./game { Action, Game, SlotPair }
 import ./grid { Direction }
-import ./hand { Socket }
+import ./hand { Hand, Socket }
 import ./helpers { crowded_factory, whole_hand }
 import ./room { Room }
 import ./walkthrough
-import ./world { Swap, World }
+import ./world { Rotation, Swap, World }
 
 type Command = step(Direction) | wait | swap(Swap) | confirm | undo | restart | choose(u8)
 
@@ -110,13 +110,14 @@ fn Model.obey(edit self, command: Command, after: World) {
 }
 
 fn random_command(edit rng: random.Rng) -> Command {
-  match rng.below(12) {
+  match rng.below(13) {
     0 => :wait
     1 => :swap(:exchange(:socket(Socket.all[rng.below(5)]), :floor))
     2 => :confirm
     3 => :undo
     4 => :restart
     5 => :choose(u8(rng.below(4)))
+    6 => :swap(:rotate(Rotation.all[rng.below(2)]))
     else => :step(Direction.all[rng.below(4)])
   }
 }
@@ -167,4 +168,9 @@ test "a journal is refused if one of its actions would change nothing" {
   )
   expect Game.replay(factory.start(), [:step(:east), :undo]) is not none
   expect Game.replay(factory.start(), [:step(:east), :undo, idle]) is none
+}
+
+test "a journal is refused if one of its rotations would be" {
+  bare = World.new([Room { plan: ["@"] }], Hand {})
+  expect Game.replay(bare, [:rotate(each(Rotation.all))]) is none
 }

@@ -7,7 +7,8 @@ import bytes
 import crc
 import ./game { Action }
 
-// A save is replayed, so change this number if a room or a rule of play changes.
+// A save is replayed, so change this number if an old journal would now play differently, as it may
+// if a room or a rule changes. A new kind of action needs no new number.
 pub const title = "Hand Returning to Work, save 1\n"
 pub const head_size = title.size + 8 + 1 + 4
 

@@ -73,6 +73,7 @@ spec fn World.content(self, slot: Slot) -> Kind? {
 spec fn World.may_swap(self, swap: Swap) -> Bool {
   match swap {
     :exchange(first, second) => @may_exchange(first, second)
+    :rotate(_) => @may_rotate()
   }
 }
 
@@ -83,6 +84,31 @@ spec fn World.may_exchange(self, first: Slot, second: Slot) -> Bool {
     :door(_) => (first != :floor or in_second is none or in_second == :stiff)
       and (second != :floor or in_first is none or in_first == :stiff)
     else => false
+  }
+}
+
+spec fn World.may_rotate(self) -> Bool {
+  not @is_home
+    and @tile(@spot) is :floor | :switch(_) | :door(_)
+    and not (@leg(:north) == @leg(:east) == @leg(:south) == @leg(:west))
+}
+
+spec fn clockwise_from(place: Place) -> Place {
+  match place {
+    :socket(:north) => :socket(:east)
+    :socket(:east) => :socket(:south)
+    :socket(:south) => :socket(:west)
+    :socket(:west) => :socket(:north)
+    :socket(:thumb) | :ground(_) => place
+  }
+}
+
+// Each side finger is one socket further round, and every other finger is where it was.
+spec fn is_rotated(before: World, after: World, rotation: Rotation) -> Bool {
+  after.fingers.list.size == before.fingers.list.size and every i in 0..before.fingers.list.size {
+    was = before.fingers.list[i].place
+    now = after.fingers.list[i].place
+    if rotation == :clockwise { now == clockwise_from(was) } else { was == clockwise_from(now) }
   }
 }
 

@@ -9,8 +9,10 @@ import ./room { Circuit, Room, Sweeper, Tile }
 // The places that the hand can reach: its sockets, and the square that it's on.
 pub type Slot = socket(Socket) | floor
 
-// An exchange of whatever two slots hold.
-pub type Swap = exchange(Slot, Slot)
+pub type Rotation = clockwise | counterclockwise
+
+// A swap exchanges whatever two slots hold, or moves what each side holds to the next side round.
+pub type Swap = exchange(Slot, Slot) | rotate(Rotation)
 pub type Refusal = unsteady | no_change | weak_doorstop
 
 pub type World {
@@ -277,6 +279,10 @@ pub fn World.refusal(self, swap: Swap) -> Refusal? {
         return :weak_doorstop
       }
     }
+    :rotate(_) => {
+      hand = @fingers.hand()
+      if Direction.all.all(side => hand.leg(side) == hand.north) { return :no_change }
+    }
   }
 
   none
@@ -286,6 +292,12 @@ fn World.put_down_by(self, first: Slot, second: Slot) -> Kind? {
   if first == :floor { return @finger_in(second) }
   if second == :floor { return @finger_in(first) }
   none
+}
+
+// The other three sides, in the order that a finger comes to them from the north.
+table sides_after_north(rotation: Rotation) -> [Socket; 3] {
+  :clockwise        => [:east, :south, :west]
+  :counterclockwise => [:west, :south, :east]
 }
 
 // A swap takes no time, so nothing else moves.
@@ -305,8 +317,24 @@ pub fn World.swap(edit self, swap: Swap) {
     }
   }
 
+  // A rotation moves each side finger by one socket, and no other finger.
+  claim if succeeds and swap is :rotate(rotation) { is_rotated(old self, self, rotation) }
+
+  // So it never costs the hand a finger or its thumb, and never touches a switch or a doorstop.
+  claim if swap is :rotate(_) {
+    @fingers.fitted_count() == (old @fingers).fitted_count()
+      and @content(:socket(:thumb)) == (old self).content(:socket(:thumb))
+      and every spot: Spot {
+        @fingers.at(:ground(spot)) == (old @fingers).at(:ground(spot))
+      }
+  }
+
   if @refusal(swap) is some(reason) { fail reason }
   match swap {
     :exchange(first, second) => @fingers.exchange(@place(first), @place(second))
+    // Each side in turn takes what the north socket has, and leaves its own there for the next.
+    :rotate(rotation) => for side in sides_after_north(rotation) {
+      @fingers.exchange(:socket(:north), :socket(side))
+    }
   }
 }

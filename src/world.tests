@@ -1,4 +1,4 @@
-import ./helpers { at, one_room, whole_hand }
+import ./helpers { all_hands, at, one_room, whole_hand }
 
 test "a crawl or a climb goes one square, and a leap goes two" {
   (plan, kind, move, x) = each(
@@ -74,6 +74,49 @@ test "a swap of like for like is refused" {
   var world = one_room(["@."], Hand { east: :stiff, west: :stiff })
   expect world.swap(:exchange(:socket(:east), :socket(:west))) fails :no_change
   expect world.swap(:exchange(:socket(:north), :floor)) fails :no_change
+}
+
+test "a rotation moves every side one place round, and is refused if they're all the same" {
+  for hand in all_hands() {
+    Hand { north, west, east, south, thumb } = hand
+    for (rotation, expected) in [
+      (Rotation.clockwise, Hand { east: north, south: east, west: south, north: west, thumb }),
+      (
+        Rotation.counterclockwise,
+        Hand { west: north, south: west, east: south, north: east, thumb },
+      ),
+    ] {
+      var world = one_room(["@"], hand)
+      if north == east and east == south and south == west {
+        expect world.swap(:rotate(rotation)) fails :no_change
+      } else {
+        world.swap(:rotate(rotation))
+      }
+
+      expect world.fingers.hand() == expected
+    }
+  }
+}
+
+test "a rotation works on floor, on a switch and in a doorway, and leaves the floor alone" {
+  var world = one_room(["@maA"], Hand { east: :springy })
+  walk(edit world, :east, each(1, 2, 3))
+  before = world
+  world.swap(:rotate(:clockwise))
+  expect world.fingers.hand() == Hand { south: :springy }
+  expect world.fingers.at(:ground(at(1, 0))) == :magnetic
+  world.swap(:rotate(:counterclockwise))
+  expect world == before
+}
+
+test "a rotation is refused while the hand is holding on, even if it would change nothing" {
+  hand = each(
+    Hand { east: :magnetic, thumb: :stiff },
+    Hand { north: :magnetic, west: :magnetic, east: :magnetic, south: :magnetic, thumb: :stiff },
+  )
+  var world = one_room([each("@:", "@M", "@H", "@>", "@X")], hand)
+  walk(edit world, :east, 1)
+  expect world.swap(:rotate(each(Rotation.all))) fails :unsteady
 }
 
 fn walk(edit world: World, direction: Direction, steps: Int) {
