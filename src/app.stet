@@ -2,7 +2,7 @@
 import ./game { Game }
 import ./grid { Direction }
 import ./words
-import ./world { Slot, Swap, World, stands_still }
+import ./world { Rotation, Slot, World, stands_still }
 
 pub type Dialog = help | quit | rooms
 
@@ -26,12 +26,19 @@ pub type App {
   }
 
   // A hint, a dialog or a no doesn't move a finger either.
-  claim every method except [step, wait, undo, restart_room, choose_room, pick, confirm_swap] {
-    identical(@game.world, (old @game).world)
-  }
+  claim every method except [
+    step,
+    wait,
+    undo,
+    restart_room,
+    choose_room,
+    pick,
+    rotate,
+    confirm_swap,
+  ] { identical(@game.world, (old @game).world) }
 
   // A warning doesn't outlast the next command, so a yes can't answer an old one.
-  claim every method except [pick] { @game.risky_swap is none }
+  claim every method except [pick, rotate] { @game.risky_swap is none }
 
   // Each command that changes the world or a count adds just one moment for undo, and none is
   // forgotten.
@@ -100,6 +107,26 @@ pub fn App.pick(edit self, slot: Slot) {
   } else if earlier is some(first) and first != slot {
     @game.swap(:exchange(first, slot)) catch reason { @notice = words.refusal(reason) }
   }
+}
+
+pub fn App.rotate(edit self, rotation: Rotation) {
+  // One key makes the swap if it's safe, and otherwise raises the warning.
+  spec was = (old @game).world
+  claim if was.after_swap(:rotate(rotation)) returns after {
+    if after.can_move() {
+      @game.risky_swap is none and identical(@game.world, after)
+    } else {
+      @game.risky_swap == :rotate(rotation) and identical(@game.world, was)
+    }
+  }
+
+  // A refused one changes nothing, and either way a half-chosen swap is dropped.
+  claim was.refusal(:rotate(rotation)) is none
+    or (identical(@game.world, was) and @game.risky_swap is none)
+  claim @picked is none
+
+  @cancel()
+  @game.swap(:rotate(rotation)) catch reason { @notice = words.refusal(reason) }
 }
 
 pub fn App.confirm_swap(edit self) {

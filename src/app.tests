@@ -5,6 +5,7 @@ type Command =
   | step(Direction)
   | wait
   | pick(Slot)
+  | rotate(Rotation)
   | confirm
   | undo
   | restart
@@ -47,6 +48,7 @@ fn obey(edit app: App, command: Command) {
     :step(direction) => app.step(direction)
     :wait => app.wait()
     :pick(slot) => app.pick(slot)
+    :rotate(rotation) => app.rotate(rotation)
     :confirm => app.confirm_swap()
     :undo => app.undo()
     :restart => app.restart_room()

@@ -81,6 +81,24 @@ test "a finished game resumes at the ending, with its bests and its rooms" with 
   })
 }
 
+test "a ] drops a half-chosen swap, and is saved with the rest of the play" with scenarios {
+  on_machine(() => {
+    first = start()
+    press(first, ">> d", "Swap the east socket")
+    press(first, "]", "Moves: 3")
+    expect shows(first, 0, ">> ds") and not screen(first).contains("Swap the")
+    press(first, "m [", "not reached")
+    wait(1s)
+    expect screen(first).contains("not reached")
+    finish(first, "\x1b v qy")
+
+    second = start()
+    expect shows(second, 0, ">> ds v") and screen(second).contains("Moves: 4")
+    press(second, "zz", "Moves: 2")
+    expect shows(second, 0, ">>")
+  })
+}
+
 // What the program wrote before it had [ and ], after two rooms of the walkthrough and three waits.
 fn earlier_save() -> List<u8> {
   after_title = codec.from_hex(
@@ -106,10 +124,10 @@ test "an earlier release's save resumes, with its history and bests, and grows" 
     expect shows(first, 2, "___") and screen(first).contains("Moves: 3")
     press(first, "m", "best 21")
     expect screen(first).contains("best 35")
-    finish(first, "m _ qy")
+    finish(first, "m {each("", "_ z")} ] qy")
 
     second = start("--save game")
-    expect shows(second, 2, "____") and screen(second).contains("Moves: 4")
+    expect shows(second, 2, "___ wd ws wa") and screen(second).contains("Moves: 4")
     press(second, "zzzzz", "Moves: 34 (best 35)")
     expect screen(second).contains("The sorting line")
   })

@@ -102,7 +102,10 @@ fn play_screen(edit app: App, is_saved: Bool) {
     message(app)
     ui.spacer()
     ui.label(count(app.game))
-    ui.label("arrows move   space wait   w a s d e f  pick two to swap", style: muted)
+    ui.label(
+      "arrows move   space wait   w a s d e f  pick two to swap   [ ] turn fingers",
+      style: muted,
+    )
     ui.label("z undo   r restart the room   m rooms   h hint   ? help   q quit", style: muted)
   })
 
@@ -136,6 +139,8 @@ fn play_keys(edit app: App) {
     if ui.is_pressed(:char(label.key)) { app.pick(label.slot) }
   }
 
+  if ui.is_pressed(:char(']')) { app.rotate(:clockwise) }
+  if ui.is_pressed(:char('[')) { app.rotate(:counterclockwise) }
   if ui.is_pressed(:char(' ')) { app.wait() }
   going_back_keys(edit app)
   if ui.is_pressed(:char('r')) { app.restart_room() }

@@ -6,6 +6,7 @@ import ./world { Refusal, Slot, World }
 pub const rules = """
   A finger pulls the hand toward its own side, and a stiff thumb gives a grip.
   To swap, press two of w a s d (the sides), e (the thumb) and f (the floor).
+  ] moves every side finger one place clockwise, [ the other way, as one swap.
   Swaps take no time. Belts and sweepers move once after each step or wait.
   """
 
