@@ -273,6 +273,25 @@ test "with no folder the game isn't saved, until the folder is made" with scenar
   })
 }
 
+test "q asks at the ending until the game is saved" with scenarios {
+  set_time_limit(120s)
+  on_machine(() => {
+    first = start("--save later/game")
+    press(first, "{solutions.join("")} q", "Your latest moves aren't saved.")
+    first.resize(79, 24)
+    press(first, "", "Quit and lose your latest moves? y or n")
+    press(first, "n", "Enlarge the window")
+    first.resize(80, 24)
+    press(first, "", "You got back to work in 338 moves.")
+    expect screen(first).contains("Not saved") and not screen(first).contains("Quit?")
+
+    write_file("later/other", "")
+    expect becomes_true(1s, () => not screen(first).contains("Not saved"))
+    finish(first, "q")
+    expect screen(start("--save later/game")).contains("Your best rooms add up to 338 moves.")
+  })
+}
+
 test "a save that fails is tried again with no key, and a last failure is told" with scenarios {
   on_machine(() => {
     first = start()

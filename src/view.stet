@@ -33,9 +33,9 @@ pub fn show(edit app: App, is_saved: Bool) {
   // A swap that was held back is only ever made in answer to the y key.
   claim before Game.confirm_swap(_) { last ui.is_pressed(key) returned true and key == :char('y') }
 
-  // An unfinished game only ever ends at the y key, once the player has been asked.
+  // Unless it's finished and saved, a game only ends at the y key, once the player has been asked.
   claim before ui.quit() {
-    (old app).game.world.is_home
+    ((old app).game.world.is_home and is_saved)
       or (((old app).dialog == :quit or App.open(dialog: :quit) called)
         and last ui.is_pressed(key) returned true
         and key == :char('y'))
@@ -51,7 +51,7 @@ pub fn show(edit app: App, is_saved: Bool) {
       margin = (Size((columns - screen_width) / 2), Size((rows - screen_height) / 2))
       ui.column(height: :fill, padding: margin, () => {
         if app.game.world.is_home {
-          ending_screen(edit app)
+          ending_screen(edit app, is_saved)
         } else {
           play_screen(edit app, is_saved)
         }
@@ -86,7 +86,7 @@ fn small_screen(edit app: App, is_saved: Bool) {
   )
   if not is_saved { not_saved_label() }
   if ui.is_pressed(:char('q')) {
-    if app.game.world.is_home { ui.quit() } else { app.open(:quit) }
+    if app.game.world.is_home and is_saved { ui.quit() } else { app.open(:quit) }
   }
 }
 
@@ -116,10 +116,14 @@ fn play_screen(edit app: App, is_saved: Bool) {
   if app.dialog == :rooms { room_list.show(edit app) }
 }
 
-fn ending_screen(edit app: App) {
+fn ending_screen(edit app: App, is_saved: Bool) {
   ending.show(app.game)
   going_back_keys(edit app)
-  if ui.is_pressed(:char('q')) { ui.quit() }
+  if ui.is_pressed(:char('q')) {
+    if is_saved { ui.quit() } else { app.open(:quit) }
+  }
+
+  if app.dialog == :quit { quit_dialog(edit app, is_saved) }
   if app.dialog == :rooms { room_list.show(edit app) }
 }
 

@@ -494,11 +494,48 @@ test "keys that come right after a resize, before the next frame, go by the new 
   expect window.session.has_quit() == has_quit and window.app.game.world == factory.start()
 }
 
-test "once the hand is on its arm, q quits at once in a window of any size" {
+test "at the ending while saving works, q quits at once in a window of any size" {
   var window = Window(one_room(["@X"], whole_hand))
   window.press(right)
   window.resize(each((80, 24), (79, 24), (80, 23), (1, 1)))
   window.press("q")
+  expect window.session.has_quit()
+}
+
+fn unsaved_ending() -> Window {
+  var window = Window(one_room(["@X"], whole_hand))
+  window.is_saved = false
+  window.press(right)
+  window
+}
+
+test "at the ending while saving fails, q asks in a window of any size, and only y quits" {
+  var window = unsaved_ending()
+  (app, ending_text) = (window.app, window.text())
+  window.resize(each((80, 24), (79, 24), (80, 23), (1, 1)))
+  window.press("q")
+  window.press(each("", "q", "z", "m", "]"))
+  expect not window.session.has_quit() and window.app.game == app.game
+
+  window.resize((80, 24))
+  expect window.text().contains("Your latest moves aren't saved.")
+  (size, answer) = (each((80, 24), (79, 24)), each("y", "n", escape))
+  window.resize(size)
+  expect (window.text() == "Quit and lose your latest moves? y or n") == (size == (79, 24))
+  window.press(answer)
+  expect window.session.has_quit() == (answer == "y")
+
+  window.resize((80, 24))
+  if answer != "y" { expect window.text() == ending_text }
+}
+
+test "if saving recovers, the ending's question says so, and still waits for an answer" {
+  var window = unsaved_ending()
+  window.press("q")
+  window.is_saved = true
+  window.press("q")
+  expect window.text().contains("Your game is saved.") and not window.session.has_quit()
+  window.press(each("y", "nq"))
   expect window.session.has_quit()
 }
 
