@@ -294,10 +294,10 @@ fn World.put_down_by(self, first: Slot, second: Slot) -> Kind? {
   none
 }
 
-// The other three sides, in the order that a finger comes to them from the north.
-table sides_after_north(rotation: Rotation) -> [Socket; 3] {
-  :clockwise        => [:east, :south, :west]
-  :counterclockwise => [:west, :south, :east]
+// The side that the north socket's finger goes to, and the side that its next one comes from.
+table sides_beside_north(rotation: Rotation) -> (Socket, Socket) {
+  :clockwise        => (:east, :west)
+  :counterclockwise => (:west, :east)
 }
 
 // A swap takes no time, so nothing else moves.
@@ -332,9 +332,12 @@ pub fn World.swap(edit self, swap: Swap) {
   if @refusal(swap) is some(reason) { fail reason }
   match swap {
     :exchange(first, second) => @fingers.exchange(@place(first), @place(second))
-    // Each side in turn takes what the north socket has, and leaves its own there for the next.
-    :rotate(rotation) => for side in sides_after_north(rotation) {
-      @fingers.exchange(:socket(:north), :socket(side))
+    :rotate(rotation) => {
+      // Each side in turn takes what the north socket has, and leaves its own there for the next.
+      (next, last) = sides_beside_north(rotation)
+      @fingers.exchange(:socket(:north), :socket(next))
+      @fingers.exchange(:socket(:north), :socket(:south))
+      @fingers.exchange(:socket(:north), :socket(last))
     }
   }
 }
