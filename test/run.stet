@@ -92,9 +92,27 @@ fn resume_quickly() {
   sitting.end("\x03", 130)
 }
 
+// A terminal's own sequences have brackets too, so these keys are tried on a real one.
+fn rotate_many_times() {
+  var first = Sitting()
+  first.press("", "Moves: 19980")
+  for batch in 1..=10 {
+    first.press("]][[[".repeat(100), "Moves: {19_980 + batch * 500}")
+  }
+
+  first.press("]", "↓ no finger")
+  first.end("qy", 0)
+
+  var second = Sitting()
+  second.press("", "Moves: 24981")
+  second.press("z", "↓ crawl")
+  second.end("qy", 0)
+}
+
 fn main() {
   quit_after_first_room()
   hang_up_after_second_room()
   kill_after_long_wait()
   resume_quickly()
+  rotate_many_times()
 }
