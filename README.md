@@ -32,6 +32,7 @@ The hand's panel says what each arrow would do, and if the machines would push y
 | arrows | take a step |
 | Space | wait a step |
 | two of `w` `a` `s` `d` `e` `f` | swap what's in two places: north, west, south, east, the thumb, the floor |
+| `]`, `[` | turn the four sides one place round: clockwise, the other way |
 | Esc | let go of a half-made swap |
 | `z` or Backspace, `r` | undo, restart the room |
 | `m` | list the rooms and your bests, and go back to one by its number |
@@ -39,6 +40,11 @@ The hand's panel says what each arrow would do, and if the machines would push y
 
 For example, `d` `s` moves the east finger to the south socket, `f` `d` fits the finger that you're
 standing on in the east socket, and `d` `f` puts it down again.
+
+At a corner, `]` moves what's in each side socket one place clockwise: north to east, east to south,
+south to west and west to north. `[` goes the other way. Empty sockets go round too, and the thumb and
+the floor stay as they are. Either key counts as one swap: it works where a swap does, takes no time,
+is one move and one undo, and warns you first if it would leave the hand unable to move.
 
 ## What's proved
 These hold in any room, and not just in the game's eight. They start from a room's squares and the
@@ -54,6 +60,9 @@ player's commands, and stop short of what's drawn.
 - **Swaps.** One is allowed just when the hand is on steady ground, it changes something, and no door
   would crush the finger. It exchanges what its two places hold, and nothing else moves. A refused
   swap, half a swap, a hint or a dialog moves nothing.
+- **Turning the fingers round.** That's allowed just when the hand is on steady ground and its four
+  sides don't all hold the same. It moves each side finger one socket in the chosen direction, and
+  moves nothing else. It's a swap for the warning, the counts, undo and the journal.
 - **The warning.** An allowed swap is held back just when it would leave the hand unable to move, and
   only the `y` key then makes it. Any other command drops it. The hand is able to move if some crawl,
   climb or leap ends on another square after the machines' turn. Pulling a lever never counts.
@@ -75,8 +84,9 @@ player's commands, and stop short of what's drawn.
   has made just the actions that it was given. Starting writes to no file that's already there. A file
   is only changed once it has been read as a save, and if the new journal's bytes begin with its own.
   That the resumed game is the same as the saved one is only tested, and so is what reaches the disk.
-- **Quitting.** In a window of any size, an unfinished game quits only at a `y` to the question about
-  quitting, and that `y` makes no swap. Ctrl-C and signals still end it at once.
+- **Quitting.** In a window of any size, a game that's unfinished or "Not saved" quits only at a `y` to
+  the question about quitting, and that `y` makes no swap. Ctrl-C and signals still end it at once.
+  Noticing that saving has failed is only tested.
 
 The proofs say nothing about a call that panics, as one does on a plan with an unknown symbol, no
 entrance, or two fingers on a square. That's checked at run time, and the tests load all eight rooms.
@@ -90,7 +100,8 @@ entrance, or two fingers on a square. That's checked at run time, and the tests 
   They also check that the board's pictures stand out from their backgrounds in 256 colors and in 16.
 - Which key gives which command, apart from `y`, and which reason is given for a blocked move.
 - That `q` brings up the question, which stays open through a resize, and that a small window takes no
-  other key until then.
+  other key until then. That `q` quits at once at the ending while saving works.
+- That `[` and `]` do nothing in a dialog, in a small window or at the ending, and what a refusal says.
 - How a plan's symbols become squares, fingers and sweepers.
 - Which finger goes first where two belts meet, and that a full ring of belts stands still. Neither
   happens in these eight rooms. A slow model of the machines checks where everything ends up after a
@@ -103,6 +114,7 @@ entrance, or two fingers on a square. That's checked at run time, and the tests 
 - That quitting, Ctrl-C, a signal and a closed terminal lose nothing, that a kill loses at most a
   second, and that no kill, power cut or failing disk spoils a save. Power cuts and disks are
   simulated. A disk that garbles a sector as its power fails could still damage a save.
+- That a save from before there were `[` and `]` resumes, with its history and bests, and is saved again.
 - That a damaged or busy save is refused, where the save goes, and when "Not saved" shows.
 - That the game can always be won. A walkthrough is played through the keyboard from start to end.
   Every exit but one takes all the fingers there are, and a full search of that one room shows that
