@@ -48,45 +48,50 @@ is one move and one undo, and warns you first if it would leave the hand unable 
 
 ## What's proved
 These hold in any room, and not just in the game's eight. They start from a room's squares and the
-player's commands, and stop short of what's drawn.
+player's commands. What's drawn, and which key gives which command apart from `y`, are only tested.
 
 - **Fingers.** Each has one place, and no two share a socket or a square. No step, swap or machine
   loses a finger, adds one or changes its kind, and nor does an undo, a restart, choosing a room or
   resuming a game.
-- **Moves.** The hand can crawl, climb, leap or pull just when its fitted fingers and the real squares
-  in front of it allow that, counting sweepers and whether a door is open. A leap lands only on clear
-  ground. A step goes where it should, and a blocked one changes nothing. A step's message is "The
-  machines pushed you straight back." just when it was a crawl, climb or leap that ended where it began.
-- **Swaps.** One is allowed just when the hand is on steady ground, it changes something, and no door
-  would crush the finger. It exchanges what its two places hold, and nothing else moves. A refused
-  swap, half a swap, a hint or a dialog moves nothing.
-- **Turning the fingers round.** That's allowed just when the hand is on steady ground and its four
-  sides don't all hold the same. It moves each side finger one socket in the chosen direction, and
-  moves nothing else. It's a swap for the warning, the counts, undo and the journal.
+- **Moves.** The hand can crawl, climb, leap or pull just when its fitted fingers and the squares in
+  front of it allow that, counting sweepers and whether a door is open. A crawl or a climb goes one
+  square, a leap goes two and lands only on clear ground, and a blocked move changes nothing. The
+  message is "The machines pushed you straight back." just when a crawl, climb or leap ended where it
+  began.
+- **Swaps.** One is allowed just when the hand is on floor, on a switch or in a doorway, it changes
+  something, and no door would crush the finger. It exchanges what its two places hold, and nothing else
+  moves. A refused swap, half a swap, a hint or a dialog moves nothing.
+- **Turning the fingers round.** That's allowed on the same ground, unless all four sides hold the same.
+  It moves each side finger one socket in the chosen direction, and moves nothing else. In the rules
+  below, it counts as a swap.
 - **The warning.** An allowed swap is held back just when it would leave the hand unable to move, and
-  only the `y` key then makes it. Any other command drops it. The hand is able to move if some crawl,
-  climb or leap ends on another square after the machines' turn. Pulling a lever never counts.
+  only the `y` key then makes it. Once you've said no, a later `y` doesn't. The hand is able to move if
+  some crawl, climb or leap ends on another square after the machines' turn. Pulling a lever never counts.
 - **Machines.** After a step or a wait the belts have one turn, then each sweeper has one, and then
   the exit is checked. Nothing moves between those turns, or after them. No other command moves the
-  machines, except by an undo, a restart or a choice. A belt carries its load one square if there's
+  machines, except an undo, a restart or choosing a room. A belt carries its load one square if there's
   room, and a sweeper drives or turns around by the rules in NOTES.md. They never change the fitted
   fingers. Each moves the hand only onto clear ground, and leaves a finger only on floor, a switch, a
   belt or a tunnel of the same room.
 - **Exits.** An exit leads to the next room just when the hand has enough fingers. The arm takes a
   hand that reaches it with five, and never has one with fewer.
-- **Going back.** Undo takes back the last change, counts and all, and only a change is kept for it. A
-  restart goes back to the start of the present visit. Choosing a room puts back the factory and the
-  ending's count from when a step or a wait last brought the hand there, and does nothing if none has.
-- **Counts and bests.** A step, a wait or a swap that changes the factory adds one to both counts, and
-  the room's count starts at 0 in each visit. A best is only ever set by the move that finishes its
-  room, to that count if it's lower. No command raises a best, or takes away a best or a reached room.
-- **Saving.** Each change to the game goes in a journal, as the action that made it, and a resumed game
-  has made just the actions that it was given. Starting writes to no file that's already there. A file
-  is only changed once it has been read as a save, and if the new journal's bytes begin with its own.
-  That the resumed game is the same as the saved one is only tested, and so is what reaches the disk.
+- **Counts and bests.** A step, a wait or a swap that changes the factory adds one to the room's count,
+  and to the total that the ending shows. The room's count starts at 0 each time you come in, restart or
+  choose the room. In play, a best is only set by the move that finishes its room, to the room's count
+  if that's lower. No command raises a best, or takes away a best or a reached room.
+- **Going back.** Undo takes back the last change, with both counts, and skips commands that changed
+  nothing. A restart goes back to when the room's count was last 0. Choosing a room puts back the factory
+  and the total from when a step or a wait last brought the hand there. That room 1 starts the journey
+  over, and that you can't choose a room before you've reached it, are only tested.
+- **Saving.** The game keeps a list of the actions that changed it, and resumes by playing them again.
+  No change is left off that list. Starting writes to no file that's already there, and saving goes ahead
+  only if what it read from the file is the beginning of that list. Reading and writing the file are only
+  tested, and that includes telling a save from another file. So is that a resumed game has the
+  position, counts and bests of the saved one.
 - **Quitting.** In a window of any size, a game that's unfinished or "Not saved" quits only at a `y` to
-  the question about quitting, and that `y` makes no swap. Ctrl-C and signals still end it at once.
-  Noticing that saving has failed is only tested.
+  the question about quitting, and that `y` makes no swap. This doesn't cover Ctrl-C and signals, which
+  end it at once. When "Not saved" shows is only tested, and it misses a save that's removed or replaced
+  after your latest move (REVIEWS.md, bug 1).
 
 The proofs say nothing about a call that panics, as one does on a plan with an unknown symbol, no
 entrance, or two fingers on a square. That's checked at run time, and the tests load all eight rooms.
