@@ -64,3 +64,70 @@ place, as one would to keep it in a synced folder, and start with no options.
 
 Not tried: a save that permissions make unreadable or read-only, since the review ran as root, and real
 power cuts.
+
+## 2027-01-07, a second review, at 8b31377
+This looked where the review above didn't. The code is the same, so its two bugs are still open, and its
+bug 1 is worse than any of these. There are three more, all small, and all seen in the built game.
+
+### Bug 3: on a slow disk, a kill loses more than a second, and a closed terminal loses moves
+The disk was slowed by delaying each sync, as in
+`strace -D -f -o /dev/null -e inject=fsync:delay_enter=500000 tmp/main --save game` for half a second.
+Resume a save at the start of the sweeping hall, press Space four times a second, end the program a tenth
+of a second after the last press, and start again.
+- Right: a kill loses at most the last second's play, which is four or five moves, and a closed terminal
+  loses nothing. NOTES.md and README.md both say so, with no exception for a slow disk.
+- Seen: the table. "Not saved" wasn't showing, and the save was never spoiled.
+
+| Each sync takes | Ended by | "Moves" on the screen | "Moves" on resuming |
+|-|-|-|-|
+| 0.1 s | SIGKILL | 10 | 9, which is allowed |
+| 0.3 s | SIGKILL | 7 | 1 |
+| 0.5 s | SIGKILL | 11 | 1 |
+| 1 s | SIGKILL | 20 | 1 |
+| 3 s | closing the terminal, or SIGTERM | 10 | 0 |
+
+With syncs of 1 s, press Space three times, and `q` 1.2 s later. The box says "Your game is saved.", but
+a kill then resumes at "Moves: 0". Ctrl-C, and `q` `y`, wait for the disk and lost nothing.
+
+### Bug 4: Backspace doesn't undo on a terminal whose Backspace sends Ctrl-H
+That's byte 8, which terminfo gives for vt100 and vt220, and which many terminals have as a setting. With
+TERM=vt100 and `stty erase ^H`, start a new game, and press Right, Right, Backspace.
+- Right: "Moves: 1". README.md says that `z` or Backspace undoes, and NOTES.md that the ending takes either.
+- Seen: "Moves: 2". The key does nothing with TERM=xterm either, or at the ending. Byte 127 and `z` work.
+
+### Bug 5, a harmless one: a choice that changes nothing can leave something to undo
+It takes two arrivals that differ only in which of two like fingers is in which socket. Follow the
+walkthrough into the toll gates, with `da af fd` added just after the gantry's `df`. Press `m` `4`, and
+cross the gantry again with `da sd as` added there instead. Press `z` 44 times, which goes back to the
+first arrival. Press `m` `5`, which changes nothing on the screen, and then `z`.
+- Right: the gantry, with "Moves: 42 (best 43)", as it is if both crossings use `da af fd`. NOTES.md says
+  that a choice that changes neither the factory nor a count leaves nothing to undo, and elsewhere the
+  game counts an exchange of like fingers as no change.
+- Seen: that `z` changes nothing on the screen, and it takes a second one to reach the gantry.
+
+### For the owner to decide
+- Ctrl-Z suspends the game without saving first. After Space was held for 34 moves, Ctrl-Z came a tenth of
+  a second later, and `kill -9` three seconds after that, the game resumed at "Moves: 31". That's under a
+  second of play, but it stays unsaved for as long as the game is suspended. Should Ctrl-Z save?
+- On a disk that has no locks, as some network folders don't, the game can't be played at all. With `flock`
+  made to fail, it says "the disk or system doesn't support that" and exits with 1, even with no save yet.
+  Other failures to save let play go on. Should this one too, as "Not saved"?
+- When a sync fails, or the save's folder can't be made, standard error gets a second line that's meant for
+  a programmer, such as "Fs.mkdir failed: denied (said once an hour)". Is that acceptable?
+
+### What else was tried, and worked
+- Permissions, by running the game without root's power to override them: unreadable, write-only and
+  read-only saves, closed and read-only folders from HOME down, and a save made writable during play.
+- A full disk, a quota and I/O errors, injected into the save's writes, syncs and resizing. Each lasting
+  one showed "Not saved", and left a save that resumed.
+- Ctrl-Z under bash, followed by `fg`, `bg`, a resize, `kill`, `exit`, a closed terminal or a second copy.
+  A terminal that stops taking output, followed by SIGTERM or a hangup. No move that had been shown was lost.
+- Four copies starting at once with no save, 25 times: just one played each time. Two unsaved copies whose
+  folder then appears, a folder that appears with another game in it, and a link to nothing.
+- Seven rooms typed ahead in one burst, with Ctrl-C or `q` `y` at its end. Esc followed at once by `]` and
+  other keys, and the arrows and function keys of other terminals.
+- Other values of TERM and LANG, NO_COLOR, redirected input and output, and bad options.
+- Every story and hint fits on the screen, and was read against its room's plan. Ten idle seconds, in play
+  and at the ending, saved or not, took under 1% of a core and left no more files open.
+
+Not tried: real power cuts, and a disk that's really slow or on a network.
