@@ -1,5 +1,6 @@
 // These tests start the program again and again, on a simulated machine.
 import codec
+import io
 import unix
 import extra/tui
 import server/scenarios {
@@ -331,5 +332,91 @@ test "a kill or a failing disk at any point never spoils the save" with scenario
 
     second = start()
     expect ["", ">", ">>"].any(keys => shows(second, 0, keys))
+  })
+}
+
+// Changes the file's bytes in place, as cp does.
+fn overwrite(path: Path, contents: [u8]) {
+  main_host().run_function(() => {
+    file = io.open_to_write(path, durable: false)
+    file.resize(0)
+    file.write_at(0, contents)
+  })
+}
+
+fn bytes_of(path: Str) -> List<u8> { read_file_bytes(path) else panic("it isn't there") }
+
+fn is_warning(player: HostProcess) -> Bool { screen(player).contains("Not saved") }
+
+fn start_in_hall(arguments: Str) -> HostProcess {
+  player = start(arguments)
+  press(player, solutions[..2].join(""), "The sweeping hall")
+  wait(1s)
+  player
+}
+
+test "a save that's replaced or cut is noticed with no key, and left alone" with scenarios {
+  on_machine(() => {
+    finish(start("--save other"), "ds qy")
+    first = start_in_hall("--save game")
+    spoiled = if each(true, false) { bytes_of("other") } else { copy bytes_of("game")[..100] }
+    overwrite("game", spoiled)
+    wait(1s)
+    expect is_warning(first)
+    press(first, "q", "Your latest moves aren't saved.")
+    expect bytes_of("game") == spoiled
+
+    remove_file("game")
+    wait(1s)
+    expect screen(first).contains("Your game is saved.")
+    finish(first, "y")
+
+    second = start("--save game")
+    expect shows(second, 2, "")
+    press(second, "m", "best 21")
+    expect screen(second).contains("best 35")
+  })
+}
+
+fn remove_folder(path: Path) { main_host().run_function(() => io.remove_tree(path)) }
+
+fn make_folder(path: Path) { main_host().run_function(() => io.make_folders(path)) }
+
+test "q asks at the ending once the save's folder has been removed" with scenarios {
+  set_time_limit(120s)
+  on_machine(() => {
+    make_folder("d")
+    first = start("--save d/game")
+    press(first, solutions.join(""), "You got back to work")
+    wait(1s)
+    remove_folder("d")
+    wait(1s)
+    expect is_warning(first)
+    press(first, "q", "Your latest moves aren't saved.")
+    press(first, "n", "You got back to work")
+
+    make_folder("d")
+    expect becomes_true(1s, () => not is_warning(first))
+    finish(first, "q")
+    expect screen(start("--save d/game")).contains("Your best rooms add up to 338 moves.")
+  })
+}
+
+// How many writes, syncs and other changes the disk has been asked for.
+fn disk_changes() -> Int { main_host().edit_disk(disk => disk.changes_tried) }
+
+test "an idle game writes nothing, until its save is removed" with scenarios {
+  on_machine(() => {
+    first = start_in_hall("--save game")
+    changes = disk_changes()
+    wait(5s)
+    expect disk_changes() == changes
+
+    remove_file("game")
+    wait(2s)
+    expect not first.terminal_output().contains("Not saved")
+    kill(first)
+    second = start("--save game")
+    expect shows(second, 2, "") and screen(second).contains("Moves: 0")
   })
 }
