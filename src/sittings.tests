@@ -1,5 +1,6 @@
 // These tests start the program again and again, on a simulated machine.
 import codec
+import file_details
 import io
 import unix
 import extra/tui
@@ -9,6 +10,7 @@ import server/scenarios {
 }
 import ./board
 import ./main
+import ./save_format
 import ./walkthrough { keys_for, solutions }
 
 fn on_machine(scene: fn()) {
@@ -335,13 +337,20 @@ test "a kill or a failing disk at any point never spoils the save" with scenario
   })
 }
 
-// Changes the file's bytes in place, as cp does.
+// Changes the file's bytes in place, as cp does. Its time is put back, so that gives nothing away.
 fn overwrite(path: Path, contents: [u8]) {
   main_host().run_function(() => {
     file = io.open_to_write(path, durable: false)
+    modified = file.stat().modified
     file.resize(0)
     file.write_at(0, contents)
+    file_details.set_metadata(file, modified: modified)
   })
+}
+
+// Renames a new file over it, as a program that syncs folders does.
+fn replace_file(path: Path, contents: [u8]) {
+  main_host().run_function(() => io.save(path, contents, durable: false))
 }
 
 fn bytes_of(path: Str) -> List<u8> { read_file_bytes(path) else panic("it isn't there") }
@@ -418,5 +427,93 @@ test "an idle game writes nothing, until its save is removed" with scenarios {
     kill(first)
     second = start("--save game")
     expect shows(second, 2, "") and screen(second).contains("Moves: 0")
+  })
+}
+
+// How many actions a start would resume from this file, or none if it would find no save there.
+fn actions_in(path: Str) -> Size? {
+  contents = try read_file_bytes(path)
+  save_format.decode(save_format.log_in(contents)).size catch _ { none }
+}
+
+// What another program may put in the save's place.
+type Impostor = same_save | earlier_save | another_game | cut(u8) | garbled(u8) | lengthened
+
+type Happening =
+  | play
+  | remove
+  | remove_folder
+  | make_folder
+  | overwrite(Impostor)
+  | replace(Impostor)
+
+type Happenings = List<Happening> where it.size <= 8
+
+// `saves` has this game's saves so far, oldest first.
+fn Impostor.contents(self, saves: [List<u8>], other: [u8]) -> List<u8> {
+  var latest = copy saves[saves.size - 1]
+  match self {
+    :same_save => {}
+    :earlier_save => return saves[0]
+    :another_game => return other
+    :cut(size) => latest.truncate(size % latest.size)
+    :garbled(at) => latest[at % latest.size] ^= 0x10
+    :lengthened => latest.push(0)
+  }
+
+  latest
+}
+
+test "whatever happens to the save, a second later it holds the game or the screen says not" (
+  happenings: Happenings,
+) with scenarios {
+  on_machine(() => {
+    finish(start("--save other"), "ds qy")
+    make_folder("d")
+    player = start("--save d/game")
+    var saves: List<List<u8>> = [bytes_of("d/game")], actions = 0, has_folder = true
+    var intruder: List<u8>? = none
+    for happening in [Happening.play] + happenings {
+      var is_sound = actions_in("d/game") == actions
+      match happening {
+        :play => {
+          player.type_text(keys_for(if actions % 2 == 0 { ">" } else { "z" }))
+          (actions, is_sound) = (actions + 1, false)
+        }
+        :remove => if has_folder {
+          remove_file("d/game")
+          (intruder, is_sound) = (none, false)
+        }
+        :remove_folder => {
+          remove_folder("d")
+          (has_folder, intruder, is_sound) = (false, none, false)
+        }
+        :make_folder => if not has_folder {
+          make_folder("d")
+          has_folder = true
+        }
+        :overwrite(impostor) | :replace(impostor) => if has_folder {
+          contents = impostor.contents(saves, bytes_of("other"))
+          if happening is :replace(_) {
+            replace_file("d/game", contents)
+          } else {
+            overwrite("d/game", contents)
+          }
+
+          intruder = if saves.has(contents) { none } else { contents }
+          is_sound = is_sound and actions_in("d/game") == actions
+        }
+      }
+
+      changes = disk_changes()
+      wait(1s)
+      if is_sound { expect disk_changes() == changes }
+      if intruder is some(contents) { expect bytes_of("d/game") == contents }
+      expect is_warning(player) == (intruder is not none or not has_folder)
+      if not is_warning(player) {
+        expect actions_in("d/game") == actions
+        saves.push(bytes_of("d/game"))
+      }
+    }
   })
 }
