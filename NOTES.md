@@ -76,7 +76,9 @@
 - A new game is saved as it begins, so its file is in use from then on. An empty file isn't a save.
 - A save that fails is tried again by itself, and "Not saved" shows until one succeeds. If the last try
   fails as the program ends, a line on standard error says why, and the exit code is as usual.
-- If the save is removed during play, it's made again. If anything but an earlier save of the same game
-  takes its place, that's left alone, and the game is "Not saved".
+- The game notices within a second if its save is removed or changed, with no key, in play and at the
+  ending. A removed save is made again, and an earlier save of the same game is brought up to date.
+  Anything else in its place is left alone, and the game is "Not saved" until that's removed.
+- Nothing is written to a sound save that already holds the whole game, while idle or on quitting.
 - A save that can be read but not written is resumed, and the game is "Not saved".
 - With no `--save`, XDG_STATE_HOME or HOME, the game can be played, and is "Not saved".

@@ -90,8 +90,7 @@ player's commands. What's drawn, and which key gives which command apart from `y
   position, counts and bests of the saved one.
 - **Quitting.** In a window of any size, a game that's unfinished or "Not saved" quits only at a `y` to
   the question about quitting, and that `y` makes no swap. This doesn't cover Ctrl-C and signals, which
-  end it at once. When "Not saved" shows is only tested, and it misses a save that's removed or replaced
-  after your latest move (REVIEWS.md, bug 1).
+  end it at once. When "Not saved" shows is only tested.
 
 The proofs say nothing about a call that panics, as one does on a plan with an unknown symbol, no
 entrance, or two fingers on a square. That's checked at run time, and the tests load all eight rooms.

@@ -4,7 +4,8 @@ import ./game { Action }
 import ./history { History }
 import ./save_file { SaveFile }
 
-// The rest between two tries. It leaves a slow disk most of the second that a kill may lose.
+// The rest between two tries, or two looks at the file. It leaves a slow disk most of the second
+// that a kill may lose.
 const pause = 200ms
 
 // What the screen's task and the saving task tell each other.
@@ -52,12 +53,16 @@ fn Progress.report(edit self, saved_size: Size?) {
   @changed.wake_all()
 }
 
-// Saves each journal that's offered, until it's stopped or a signal cancels it.
+// Saves each journal that's offered, and saves again if the file is removed or changed meanwhile,
+// until it's stopped or a signal cancels it.
 pub fn run(edit file: SaveFile, changed: tasks.Notify) {
-  while changed.wait_until(() => Autosave.is_due() or Autosave.is_over()) {
-    if Autosave.is_over() or tasks.is_canceled() { return }
-    save_latest(edit file) catch _ { Autosave.report(none) }
-    _ = changed.wait_until(pause, () => Autosave.is_over())
+  while not Autosave.is_over() and not tasks.is_canceled() {
+    if Autosave.is_due() or not file.is_intact() {
+      save_latest(edit file) catch _ { Autosave.report(none) }
+      _ = changed.wait_until(pause, () => Autosave.is_over())
+    } else {
+      _ = changed.wait_until(pause, () => Autosave.is_due() or Autosave.is_over())
+    }
   }
 }
 

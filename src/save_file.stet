@@ -21,6 +21,9 @@ pub type SaveFile {
   folder: Path?,
   // The open file, which holds the lock.
   held: io.File? = none,
+  // What this copy last resumed or saved. It's none after a change that failed, whose bytes may
+  // read back and yet not be on the disk.
+  log: List<u8>? = none,
 }
 
 pub fn SaveFile.new(take path: Path, take folder: Path? = none) -> SaveFile {
@@ -48,13 +51,31 @@ pub fn SaveFile.resume(edit self, take start: World) -> Game {
       return Game.new(start)
     }
 
-    return read_game(readable, start)
+    return replay(readable, read_log(readable), start)
   }
 
   lock(file)
-  game = read_game(file, start)
-  @held = file
+  log = read_log(file)
+  game = replay(file, log, start)
+  (@held, @log) = (file, log)
   game
+}
+
+// Whether the save is still the file that this copy holds, with just what it last resumed or saved.
+// This reads all of it, since a file can change and keep its size and its time.
+pub fn SaveFile.is_intact(self) -> Bool {
+  claim never uses files except [files.read]
+
+  {
+    file = io.open(@path)
+    @holds(file) and read_log(file) == @log
+  } catch _ {
+    false
+  }
+}
+
+fn SaveFile.holds(self, file: io.File) -> Bool {
+  @held is some(held) and held.stat().is_same_file(file.stat())
 }
 
 // The file may have been removed or replaced since the last save, so this looks at it afresh.
@@ -72,16 +93,28 @@ pub fn SaveFile.save(edit self, actions: [Action]) {
     io.File.lock,
     grow,
   ]
-  claim if succeeds { grow returned _ }
+
+  // The writing is only left out if this copy had saved all that before, and has found it again.
+  claim if succeeds {
+    grow returned _
+      or (last read_log returned found
+        and found == save_format.encode(actions)
+        and old @log == found)
+  }
 
   @make_if_missing()
   file = io.open_to_write(@path, create: false)
-  is_held = @held is some(held) and held.stat().is_same_file(file.stat())
+  is_held = @holds(file)
   if not is_held { lock(file) }
 
   (saved, log) = (read_log(file), save_format.encode(actions))
   if not log.starts_with(saved) { fail refused(file, :another_game) }
-  grow(file, saved, log)
+  if saved != log or @log != log {
+    @log = none
+    grow(file, saved, log)
+    @log = log
+  }
+
   if not is_held { @held = file }
 }
 
@@ -99,8 +132,7 @@ fn lock(file: io.File) {
   file.lock(lock_wait) catch io.Error { reason: :busy, .. } { fail refused(file, :in_use) }
 }
 
-fn read_game(file: io.File, take start: World) -> Game {
-  log = read_log(file)
+fn replay(file: io.File, log: [u8], take start: World) -> Game {
   actions = save_format.decode(log) catch fault { fail refused(file, fault) }
   Game.replay(start, actions) else fail refused(file, :damaged)
 }
