@@ -517,3 +517,16 @@ test "whatever happens to the save, a second later it holds the game or the scre
     }
   })
 }
+
+test "another game that's copied over the save during a slow sync is left alone" with scenarios {
+  on_machine(() => {
+    finish(start("--save other"), "ds qy")
+    player = start_in_hall("--save game")
+    set_disk_fault(:slow(1s))
+    player.type_text(" ")
+    wait(500ms)
+    overwrite("game", bytes_of("other"))
+    wait(10s)
+    expect bytes_of("game") == bytes_of("other") and is_warning(player)
+  })
+}
