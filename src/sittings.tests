@@ -530,3 +530,34 @@ test "another game that's copied over the save during a slow sync is left alone"
     expect bytes_of("game") == bytes_of("other") and is_warning(player)
   })
 }
+
+test "whatever is copied over the save, and whenever, it's left alone or stays a save" (
+  impostor: Impostor,
+  half_seconds: u8,
+) with scenarios {
+  on_machine(() => {
+    finish(start("--save other"), "ds qy")
+    player = start("--save game")
+    var saves: List<List<u8>> = [bytes_of("game")]
+    press(player, ">", "Moves: 1")
+    saves.push(bytes_of("game"))
+
+    // The next save takes three seconds, and this falls in any part of it.
+    set_disk_fault(:slow(1s))
+    player.type_text(keys_for(">"))
+    wait(50ms + 500ms * (Int(half_seconds) % 7))
+    contents = impostor.contents(saves, bytes_of("other"))
+    overwrite("game", contents)
+    for _ in 0..20 {
+      wait(500ms)
+      expect if saves.has(contents) {
+        actions_in("game") is not none
+      } else {
+        bytes_of("game") == contents
+      }
+    }
+
+    expect is_warning(player) == not saves.has(contents)
+    if saves.has(contents) { expect actions_in("game") == 2 }
+  })
+}
