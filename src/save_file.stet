@@ -107,7 +107,7 @@ pub fn SaveFile.save(edit self, actions: [Action]) {
   is_held = @holds(file)
   if not is_held { lock(file) }
 
-  (saved, log) = (read_log(file), save_format.encode(actions))
+  (log, saved) = (save_format.encode(actions), read_log(file))
   if not log.starts_with(saved) { fail refused(file, :another_game) }
   if saved != log or @log != log {
     @log = none
@@ -147,13 +147,20 @@ fn read_log(file: io.File) -> List<u8> {
 
 // Wherever this is cut short, the file holds either the saved log or the new one.
 fn grow(file: io.File, saved: [u8], log: [u8]) {
-  file.write_at(0, head(saved, is_growing: true))
-  file.sync()
-
+  (growing, whole) = (head(saved, is_growing: true), head(log, is_growing: false))
+  file.write_at(0, growing)
   file.resize(head_size + saved.size)  // An earlier try may have left something.
-  file.write_at(head_size + saved.size, log[saved.size..])
-  file.sync()
+  sync_and_check(file, growing + saved)
 
-  file.write_at(0, head(log, is_growing: false))
+  file.write_at(head_size + saved.size, log[saved.size..])
+  sync_and_check(file, growing + log)
+
+  file.write_at(0, whole)
+  sync_and_check(file, whole + log)
+}
+
+// A sync can take seconds, and something else may be copied over the file meanwhile.
+fn sync_and_check(file: io.File, contents: [u8]) {
   file.sync()
+  if file.size() != contents.size or file.read_all() != contents { fail file.error(:changed) }
 }
