@@ -561,3 +561,58 @@ test "whatever is copied over the save, and whenever, it's left alone or stays a
     if saves.has(contents) { expect actions_in("game") == 2 }
   })
 }
+
+fn resume_in_hall(sync_time: Duration) -> HostProcess {
+  finish(start_in_hall("--save game"))
+  set_disk_fault(:slow(sync_time))
+  start("--save game")
+}
+
+fn screen_on_resuming() -> Text {
+  set_disk_fault(:ok)
+  screen(start("--save game"))
+}
+
+test "q says that moves aren't saved until a slow disk has caught up" with scenarios {
+  on_machine(() => {
+    player = resume_in_hall(1s)
+    player.type_text("   ")
+    wait(10ms)
+    expect screen(player).contains("Moves: 3")
+    wait(1.5s)
+    press(player, "q", "Quit?")
+    expect screen(player).contains("Your latest moves aren't saved.") and is_warning(player)
+
+    wait(10s)
+    expect screen(player).contains("Your game is saved.") and not is_warning(player)
+    kill(player)
+    expect screen_on_resuming().contains("Moves: 3")
+  })
+}
+
+test "a closed terminal or SIGTERM waits for a slow disk" with scenarios {
+  on_machine(() => {
+    player = resume_in_hall(3s)
+    for presses in 1..=10 {
+      player.type_text(" ")
+      wait(if presses < 10 { 250ms } else { 100ms })
+    }
+
+    player.signal(each(unix.SignalKind.hup, :term))
+    expect player.wait_for_exit(30s) is not none
+    expect screen_on_resuming().contains("Moves: 10")
+  })
+}
+
+test "SIGTERM waits 30 seconds for the disk, and quitting as long as it takes" with scenarios {
+  on_machine(() => {
+    player = resume_in_hall(20s)
+    press(player, "_", "Moves: 1")
+    is_quitting = each(true, false)
+    if is_quitting { player.type_text("qy") } else { player.signal(:term) }
+    expect player.wait_for_exit(29s) is none
+    expect (player.wait_for_exit(2s) is none) == is_quitting
+    if is_quitting { expect player.wait_for_exit(30s) == 0 }
+    expect screen_on_resuming().contains(if is_quitting { "Moves: 1" } else { "The sweeping hall" })
+  })
+}
