@@ -616,3 +616,105 @@ test "SIGTERM waits 30 seconds for the disk, and quitting as long as it takes" w
     expect screen_on_resuming().contains(if is_quitting { "Moves: 1" } else { "The sweeping hall" })
   })
 }
+
+const usual_save: Path = "/home/kim/.local/state/hand/save"
+
+// Someone who watches the screen, and asks at every moment what a kill would lose.
+type Witness {
+  player: HostProcess,
+  pane: tui.Pane = tui.Pane.new(80, 24, 0),
+  bytes_seen: Size = 0,
+  move_times: List<MonotonicTime> = [],
+  removed_at: MonotonicTime? = none,
+  has_seen_warning: Bool = false,
+}
+
+fn Witness.screen(edit self) -> Text {
+  output = @player.terminal_output()
+  _ = @pane.push(output.bytes[@bytes_seen..])
+  @bytes_seen = output.size
+  @pane.frame(0).text()
+}
+
+fn Witness.watch(edit self, time: Duration) {
+  for _ in 0..time.ms() / 50 {
+    wait(50ms)
+    if @player.exit_code() is not none { return }
+
+    is_warned = @screen().contains("Not saved")
+    @has_seen_warning = @has_seen_warning or is_warned
+    second_ago = Clock.monotonic() - 1s
+    if is_warned or (@removed_at is some(then) and then > second_ago) { continue }
+    expect (actions_in(usual_save.display()) else 0)
+      >= @move_times.count(then => then <= second_ago)
+  }
+}
+
+// Steps and undoes by turns. The screen has to answer at once, whatever the disk is doing.
+fn Witness.move(edit self) {
+  is_step = @move_times.size % 2 == 0
+  @player.type_text(keys_for(if is_step { ">" } else { "z" }))
+  @move_times.push(Clock.monotonic())
+  @watch(50ms)
+  expect @screen().contains(if is_step { "Moves: 1" } else { "Moves: 0" })
+}
+
+table DiskSpeed | sync_time: Duration {
+  quick         | 10ms
+  fair          | 100ms
+  sluggish      | 300ms
+  slow          | 1s
+  crawling      | 3s
+}
+
+type Farewell = quit | ctrl_c | hang_up | terminate
+
+// Each is followed by a rest of up to a second and a half.
+type Deed = move(u8) | remove(u8) | rename(u8)
+type Deeds = List<Deed> where it.size <= 8
+
+test "on a disk of any speed, a kill loses at most a second unless the screen says so" (
+  speed: DiskSpeed,
+  deeds: Deeds,
+  farewell: Farewell,
+) with scenarios {
+  set_time_limit(120s)
+  on_machine(() => {
+    var witness = Witness { player: start() }
+    set_disk_fault(:slow(speed.sync_time))
+    for deed in deeds {
+      match deed {
+        :move(_) => witness.move()
+        :remove(_) | :rename(_) => if read_file_bytes(usual_save.display()) is not none {
+          main_host().run_function(() => {
+            if deed is :remove(_) {
+              io.remove(usual_save, durable: false)
+            } else {
+              io.rename(usual_save, "aside", durable: false)
+            }
+          })
+
+          witness.removed_at = Clock.monotonic()
+        }
+      }
+
+      (:move(rest) | :remove(rest) | :rename(rest)) = deed
+      witness.watch(50ms * (Int(rest) % 31))
+    }
+
+    witness.move()
+    match farewell {
+      :quit => witness.player.type_text("qy")
+      :ctrl_c => witness.player.type_text("\x03")
+      :hang_up => witness.player.signal(:hup)
+      :terminate => witness.player.signal(:term)
+    }
+
+    witness.watch(30s)
+    expect witness.player.exit_code() is not none
+    expect actions_in(usual_save.display()) == witness.move_times.size
+    if speed.sync_time <= 100ms and witness.removed_at is none {
+      expect not witness.has_seen_warning
+    }
+  })
+}
