@@ -73,6 +73,8 @@
 - If saving recovers while the question is open, it stays open, and says that the game is saved.
 - Messages, dialogs and unmade swaps aren't saved. Quitting, Ctrl-C and a closed terminal lose nothing,
   and a kill loses at most the last second's play.
+- Quitting and Ctrl-C wait for the last save for as long as it takes. A closed terminal or a signal such
+  as SIGTERM waits for up to 30 seconds.
 - A new game is saved as it begins, so its file is in use from then on. An empty file isn't a save.
 - A save that fails is tried again by itself, and "Not saved" shows until one succeeds. If the last try
   fails as the program ends, a line on standard error says why, and the exit code is as usual.

@@ -67,8 +67,8 @@ pub fn run(edit file: SaveFile, changed: tasks.Notify) {
 }
 
 // Saves once more, even after a signal. With nothing left to do, the file may still have been
-// removed.
-pub fn finish(edit file: SaveFile) { as_cleanup(() => save_latest(edit file)) }
+// removed. This has no time limit of its own, since main gives a signal one, and quitting has none.
+pub fn finish(edit file: SaveFile) { tasks.uncanceled(forever, () => save_latest(edit file)) }
 
 fn save_latest(edit file: SaveFile) {
   // The screen only says that saving works again once a save has succeeded.

@@ -22,8 +22,8 @@ data Options {
 
 Options is cli.Cli { save as "--save FILE" }
 
-// How long the program has to finish after a signal such as SIGTERM.
-const time_to_stop = 5s
+// How long the program has to finish after a signal such as SIGTERM, or a closed terminal.
+const time_to_stop = 30s
 
 // Returns none if there's no home to keep a save in.
 fn save_file_for(options: Options) -> SaveFile? {
