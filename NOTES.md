@@ -18,13 +18,15 @@
    and so can any room that can be chosen.
 7. `q` alone never ends an unfinished game, or any game while saving fails, and a `y` that answers the
    question about quitting never makes a swap.
-8. A resumed game has just the position, counts, history, rooms and bests that were saved. A save that's
-   refused is never changed, and a kill never spoils one.
+8. A resumed game has just the position, counts, history, rooms and bests that were saved. A file that
+   isn't an earlier save of this game is never changed, and no kill or power cut spoils a save.
 9. A best is a count with which the player really finished that room, and it never goes up. Undo takes
    away no best and no reached room.
 10. `[` and `]` move each side finger by one socket, and move nothing else.
 11. A game that was saved before there were `[` and `]` resumes just as it did, with its history and
     bests, and can be played on and saved.
+12. Unless the screen says "Not saved", a kill loses at most the last second's play, provided that nobody
+    touched the save in that second.
 
 ## Other rules
 - Settled by the owner: fingers are swapped only on floor, on a switch or in a doorway, and a swap takes
@@ -71,10 +73,12 @@
 - Settled by the owner: once the hand is on its arm, `q` quits at once while saving works, and asks as it
   does in play while saving fails, in a window of any size. `n` or Esc goes back to the ending.
 - If saving recovers while the question is open, it stays open, and says that the game is saved.
-- Messages, dialogs and unmade swaps aren't saved. Quitting, Ctrl-C and a closed terminal lose nothing,
-  and a kill loses at most the last second's play.
+- Messages, dialogs and unmade swaps aren't saved. Quitting, Ctrl-C and a closed terminal lose nothing.
+- "Not saved" also shows, and `q` asks as it does when saving fails, from a little before the file lags a
+  second behind the game until the disk catches up. No key waits for the disk.
 - Quitting and Ctrl-C wait for the last save for as long as it takes. A closed terminal or a signal such
-  as SIGTERM waits for up to 30 seconds.
+  as SIGTERM waits for up to 30 seconds. If the file lags meanwhile, the game's screen gives way to
+  "Not saved" and "Waiting for the disk to take your latest moves.", and no key does anything.
 - A new game is saved as it begins, so its file is in use from then on. An empty file isn't a save.
 - A save that fails is tried again by itself, and "Not saved" shows until one succeeds. If the last try
   fails as the program ends, a line on standard error says why, and the exit code is as usual.

@@ -22,8 +22,8 @@ data Options {
 
 Options is cli.Cli { save as "--save FILE" }
 
-// How long the program has to finish after a signal such as SIGTERM, or a closed terminal.
-const time_to_stop = 30s
+// How long the program has to finish after a signal such as SIGTERM.
+const time_to_stop = autosave.time_after_signal + 1s
 
 // Returns none if there's no home to keep a save in.
 fn save_file_for(options: Options) -> SaveFile? {
@@ -40,8 +40,12 @@ fn play(take game: Game, changed: tasks.Notify) -> ui.Ending {
     edit app,
     ui.Options { uses_mouse: false, uses_alt: false, redraw_on: changed },
     (edit draft, edit provider) => with ui.View = edit provider {
-      view.show(edit draft, Autosave.is_working())
+      is_saved = Autosave.is_saved(Clock.monotonic())
+      view.show(edit draft, is_saved)
       Autosave.offer(draft.game.journal)
+
+      // The timer's only job is to make the view run again, since the file may lag too far.
+      if is_saved and Autosave.is_due() { _ = ui.every("saving", autosave.glance) }
     },
   )
 
@@ -49,13 +53,38 @@ fn play(take game: Game, changed: tasks.Notify) -> ui.Ending {
   ending
 }
 
+// The game's last frame may say that it's saved, so this takes its place if the last save lags.
+fn warn_once_unsaved() {
+  while tasks.sleep(autosave.glance) is :woke {
+    if Autosave.is_saved(Clock.monotonic()) { continue }
+
+    var no_state = ()
+    _ = ui.run(edit no_state, ui.Options { uses_mouse: false }, (edit _, edit provider) => {
+      with ui.View = edit provider { view.show_last_save() }
+    })
+
+    return
+  }
+}
+
 fn play_and_save(game: Game, edit file: SaveFile?) -> ui.Ending {
   changed = tasks.Notify.new()
   is_saved = file is some(found) and found.is_held()
   with Autosave = Progress.new(game.journal, is_saved, changed) {
     edit found = file else return play(game, changed)
-    (_, ending) = tasks.all(() => autosave.run(edit found, changed), () => play(game, changed))
-    autosave.finish(edit found) catch e { Log.line("hand: your latest moves aren't saved: {e}") }
+    (_, ending, _) = tasks.all(
+      () => {
+        autosave.run(edit found, changed)
+        autosave.finish(edit found, changed)
+      },
+      () => {
+        ending = play(game, changed)
+        autosave.until_end(changed, warn_once_unsaved)
+        ending
+      },
+      () => autosave.give_up_after_signal(changed),
+    )
+
     ending
   }
 }

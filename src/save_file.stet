@@ -1,6 +1,7 @@
 // The file that the game is saved in. It's changed in place, and never replaced, so that one lock
 // on the file itself keeps out other copies of the program, whatever name they know it by.
 import io
+import tasks
 import ./game { Action, Game }
 import ./save_format { Fault, head, head_size, title }
 import ./world { World }
@@ -111,19 +112,31 @@ pub fn SaveFile.save(edit self, actions: [Action]) {
   if not log.starts_with(saved) { fail refused(file, :another_game) }
   if saved != log or @log != log {
     @log = none
-    grow(file, saved, log)
+    grow(file, saved, log) catch e {
+      // A sync that was canceled keeps its file locked, and would shut out the next try.
+      if not is_held { @held = file }
+      fail e
+    }
+
     @log = log
   }
 
   if not is_held { @held = file }
+
+  // It may also have been moved away during the syncs.
+  if not @holds(io.open(@path)) { fail io.error(@path, :changed) }
 }
 
 fn SaveFile.make_if_missing(self) {
   if io.exists(@path) { return }
-  if @folder is some(folder) { io.make_folders(folder) }
 
-  // If another copy gets there first, the lock decides between them.
-  io.save_new(@path, head([], is_growing: false)) catch io.Error { reason: :exists, .. } {}
+  // If these were canceled, they'd hold up the screen while they finished their syncs.
+  tasks.uncanceled(forever, () => {
+    if @folder is some(folder) { io.make_folders(folder) }
+
+    // If another copy gets there first, the lock decides between them.
+    io.save_new(@path, head([], is_growing: false)) catch io.Error { reason: :exists, .. } {}
+  })
 }
 
 fn refused(file: io.File, fault: Fault) -> Refused { Refused { name: file.name, fault } }

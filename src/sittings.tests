@@ -613,6 +613,7 @@ test "SIGTERM waits 30 seconds for the disk, and quitting as long as it takes" w
     expect player.wait_for_exit(29s) is none
     expect (player.wait_for_exit(2s) is none) == is_quitting
     if is_quitting { expect player.wait_for_exit(30s) == 0 }
+    expect player.terminal_output().contains("hand: your latest moves aren't saved") != is_quitting
     expect screen_on_resuming().contains(if is_quitting { "Moves: 1" } else { "The sweeping hall" })
   })
 }

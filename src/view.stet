@@ -28,7 +28,7 @@ table arrow_key(direction: Direction) -> Key {
 }
 
 // This runs again after every key, so the state changes only inside a handler. `is_saved` is
-// false while saving fails.
+// false while saving fails or lags.
 pub fn show(edit app: App, is_saved: Bool) {
   // A swap that was held back is only ever made in answer to the y key.
   claim before Game.confirm_swap(_) { last ui.is_pressed(key) returned true and key == :char('y') }
@@ -60,6 +60,13 @@ pub fn show(edit app: App, is_saved: Bool) {
       if not is_saved { ui.overlay(:bottom_right, not_saved_label) }
     }
   })
+}
+
+// Play is over, so no key does anything.
+pub fn show_last_save() {
+  ui.intercept_keys(_ => true)
+  not_saved_label()
+  ui.text("Waiting for the disk to take your latest moves.")
 }
 
 fn not_saved_label() {
