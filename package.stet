@@ -5,3 +5,7 @@ limits src/main.stet
   may run nothing
   may edit $--save, $XDG_STATE_HOME/hand, $HOME/.local/state/hand
   only src/save_file may use files
+
+// This script removes the save from under the game.
+limits test/slow_disk.stet
+  only test/slow_disk may use files

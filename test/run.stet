@@ -4,52 +4,13 @@
 // plays the whole game on a fake terminal.
 import exec
 import net
-import settings
 import tasks
-import extra/tui
+import ./sitting { Sitting }
 
 const up = "\x1b[A"
 const down = "\x1b[B"
 const right = "\x1b[C"
 const left = "\x1b[D"
-
-// `screen` is a terminal emulator.
-type Sitting { child: exec.Child, screen: tui.Pane }
-
-fn Sitting.new() -> Sitting {
-  program = settings.text("PROGRAM") else panic("PROGRAM isn't set")
-  options = exec.Start {
-    input: :terminal,
-    output: :terminal,
-    rows: 24,
-    columns: 80,
-    input_permit: exec.any_input(),
-  }
-
-  :started(child) = exec.start("{program} --save game", options) else panic("it didn't start")
-  Sitting { child, screen: tui.Pane.new(80, 24, 0) }
-}
-
-fn Sitting.terminal(self) -> net.ConnId {
-  Exec.stream(@child, :input) else panic("it has no terminal")
-}
-
-// Types the keys, and plays the program's output on the screen until that shows `text`.
-fn Sitting.press(edit self, keys: Str, text: Str) {
-  @terminal().add(keys.bytes)
-  while not @screen.frame(0).text().contains(text) {
-    output = tasks.limit_waits(10s, () => @terminal().next()) catch _ { none }
-    _ = @screen.push(output else panic("it didn't show {text}, but {@screen.frame(0).text()}"))
-  }
-}
-
-fn Sitting.end(take self, keys: Str, exit_code: Int) {
-  @terminal().add(keys.bytes)
-
-  // Read to the end, since it can't end while the terminal's buffer is full.
-  while tasks.limit_waits(10s, () => @terminal().next()) is not none {}
-  if exec.wait_for_end(@child) != :exited(exit_code) { panic("it didn't end cleanly") }
-}
 
 fn quit_after_first_room() {
   var sitting = Sitting()
