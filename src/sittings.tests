@@ -719,3 +719,34 @@ test "on a disk of any speed, a kill loses at most a second unless the screen sa
     }
   })
 }
+
+// Sends the pieces with this gap between them, and waits until the last has been read as a key.
+fn type_slowly(player: HostProcess, pieces: [Str], gap: Duration) {
+  for index, piece in pieces {
+    if index > 0 { wait(gap) }
+    player.type_text(keys_for(piece))
+  }
+
+  wait(2s)
+}
+
+test "an arrow whose Esc comes early doesn't turn the fingers" with scenarios {
+  on_machine(() => {
+    player = start()
+    type_slowly(player, [">> \x1b", "[C"], each(80ms, 300ms))
+    expect shows(player, 0, ">>") and screen(player).contains("Moves: 2")
+  })
+}
+
+test "a [ turns the fingers a second after an Esc, or after another key" with scenarios {
+  on_machine(() => {
+    player = start()
+    if each(true, false) {
+      type_slowly(player, [">> \x1b", "["], 1s)
+    } else {
+      type_slowly(player, [">", "\x1b", ">", "["], 100ms)
+    }
+
+    expect shows(player, 0, ">> dw") and screen(player).contains("Moves: 3")
+  })
+}
