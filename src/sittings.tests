@@ -750,3 +750,41 @@ test "a [ turns the fingers a second after an Esc, or after another key" with sc
     expect shows(player, 0, ">> dw") and screen(player).contains("Moves: 3")
   })
 }
+
+// Keys that a terminal sends as several bytes.
+table LongKey | bytes: Str {
+  up          | "\x1b[A"
+  right       | "\x1b[C"
+  keypad_left | "\x1bOD"
+  ctrl_right  | "\x1b[1;5C"
+  delete      | "\x1b[3~"
+  f5          | "\x1b[15~"
+}
+
+// What may be under way when the key is pressed.
+table Situation | keys: Str {
+  in_play       | ""
+  half_swap     | "d"
+  warning       | "df"
+  help          | "?"
+  room_list     | "m"
+  question      | "q"
+}
+
+type Lag = Int where 0 <= it <= 499
+
+test "a key whose bytes come within half a second makes its own move or none" (
+  situation: Situation,
+  key: LongKey,
+  split: u8,
+  lag: Lag,
+) with scenarios {
+  on_machine(() => {
+    (prompt, lagging) = (start("--save prompt"), start("--save lagging"))
+    type_slowly(prompt, [">> {situation.keys}", key.bytes], 1s)
+    type_slowly(lagging, [">> {situation.keys}"], 1s)
+    at = 1 + Int(split) % (key.bytes.size - 1)
+    type_slowly(lagging, [key.bytes[..at], key.bytes[at..]], Duration.from_ms(lag))
+    expect actions_in("lagging") == 2 or bytes_of("lagging") == bytes_of("prompt")
+  })
+}
