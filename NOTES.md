@@ -63,7 +63,8 @@
   hold the same kind of finger, or are all empty.
 - `[` and `]` drop a half-chosen swap, even when they're refused. They do nothing while a dialog or the
   warning is open, in a small window, or at the ending.
-- A `[` that comes within 50 ms of an Esc is read as the start of a key such as an arrow, and turns nothing.
+- A `[` that's the next key after an Esc, and comes within half a second, does nothing, even if that Esc
+  closed a dialog. The Esc acts as usual.
 - A save with a `[` or a `]` in it is refused as damaged, and left alone, by a release from before those keys.
 - In a window smaller than 80 by 24, the game pauses and asks for a larger one. There `q` shows
   "Quit? Your game is saved. y or n" instead, or "Quit and lose your latest moves? y or n" if saving has

@@ -7,6 +7,7 @@ import ./ending
 import ./game { Game }
 import ./grid { Direction }
 import ./hand_panel
+import ./late_keys
 import ./legend
 import ./room_list
 import ./words
@@ -44,6 +45,7 @@ pub fn show(edit app: App, is_saved: Bool) {
   // The same y never both quits and makes a swap.
   claim ui.quit never called or Game.confirm_swap never called
 
+  late_keys.drop_late_bracket()
   ui.with_size((columns, rows) => {
     if columns < screen_width or rows < screen_height {
       small_screen(edit app, is_saved)

@@ -779,6 +779,7 @@ test "[ and ] warn before they leave the hand unable to move" {
   window.press(each("n", escape))
   expect window.text() == Window(corridor()).text()
 
+  window.session.advance(1s)  // A [ does nothing just after an Esc.
   window.press("{key}y")
   expect window.hand() == hand and window.count() == "Moves: 1"
 }
