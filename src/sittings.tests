@@ -788,3 +788,28 @@ test "a key whose bytes come within half a second makes its own move or none" (
     expect actions_in("lagging") == 2 or bytes_of("lagging") == bytes_of("prompt")
   })
 }
+
+fn leave_link(path: Path, target: Path) {
+  main_host().run_function(() => {
+    io.rename(path, target)
+    file_details.make_symlink(target, path)
+  })
+}
+
+fn is_link(path: Path) -> Bool {
+  main_host().run_function(() => file_details.metadata(path, follow: false)?.kind == :link)
+}
+
+test "a save that's moved elsewhere is resumed and saved through a link" with scenarios {
+  on_machine(() => {
+    finish(start_in_hall(""))
+    make_folder("/sync")
+    leave_link(usual_save, "/sync/save")
+
+    player = start()
+    expect shows(player, 2, "") and not is_warning(player)
+    finish(player, "_ qy")
+    expect not player.terminal_output().contains("hand:") and is_link(usual_save)
+    expect screen(start("--save /sync/save")).contains("Moves: 1")
+  })
+}
