@@ -813,3 +813,32 @@ test "a save that's moved elsewhere is resumed and saved through a link" with sc
     expect screen(start("--save /sync/save")).contains("Moves: 1")
   })
 }
+
+test "wherever the save is, a link to it or its folder works as the file itself does"
+    with scenarios {
+  (arguments, folder, path) = each<(Str, Path, Path)>(
+    ("", "/home/kim/.local/state/hand", usual_save),
+    ("XDG_STATE_HOME=/var/kim", "/var/kim/hand", "/var/kim/hand/save"),
+    ("--save /games/save", "/games", "/games/save"),
+  )
+  on_machine(() => {
+    make_folder("/games")
+    finish(start(arguments), "> qy")
+    (link, target, above) = each<(Path, Path, Path)>(
+      (path, "/sync/hand/save", "/sync/hand"),
+      (folder, "/sync/hand", "/sync"),
+    )
+    make_folder(above)
+    leave_link(link, target)
+
+    player = start(arguments)
+    press(player, ">", "Moves: 2")
+    expect run_command("--save /sync/hand/save").stderr.contains("another copy")
+    if each(false, true) { remove_file("/sync/hand/save") }
+    wait(1s)
+    expect actions_in("/sync/hand/save") == 2 and is_link(link)
+    finish(player)
+    expect not player.terminal_output().contains("Not saved")
+    expect main_host().edit_disk(disk => disk.files.size) == 1
+  })
+}
