@@ -87,5 +87,7 @@
   ending. A removed save is made again, and an earlier save of the same game is brought up to date.
   Anything else in its place is left alone, and the game is "Not saved" until that's removed.
 - Nothing is written to a sound save that already holds the whole game, while idle or on quitting.
+- The save may be a symbolic link, which stays one. If it leads to nothing, the save is made where it
+  leads, but the folder for that isn't.
 - A save that can be read but not written is resumed, and the game is "Not saved".
 - With no `--save`, XDG_STATE_HOME or HOME, the game can be played, and is "Not saved".

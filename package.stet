@@ -3,7 +3,7 @@ stet 55 sha384:26ddffcae810c9e652173bd82c143449b901fbec22662ef3d37be99e9c436ea6b
 // All that this program may access. If its code needs more, stet check says what to add.
 limits src/main.stet
   may run nothing
-  may edit $--save, $XDG_STATE_HOME/hand, $HOME/.local/state/hand
+  may edit $--save, $XDG_STATE_HOME/hand/save, $HOME/.local/state/hand/save
   only src/save_file may use files
 
 // This script removes the save from under the game.

@@ -1,5 +1,6 @@
 // The file that the game is saved in. It's changed in place, and never replaced, so that one lock
 // on the file itself keeps out other copies of the program, whatever name they know it by.
+import file_details
 import io
 import tasks
 import ./game { Action, Game }
@@ -128,14 +129,17 @@ pub fn SaveFile.save(edit self, actions: [Action]) {
 }
 
 fn SaveFile.make_if_missing(self) {
-  if io.exists(@path) { return }
+  if io.stat(@path) is not none { return }
+
+  // A link stays a link, and the save is made where it leads.
+  path = if io.exists(@path) { file_details.resolve_link(@path) } else { @path }
 
   // If these were canceled, they'd hold up the screen while they finished their syncs.
   tasks.uncanceled(forever, () => {
     if @folder is some(folder) { io.make_folders(folder) }
 
     // If another copy gets there first, the lock decides between them.
-    io.save_new(@path, head([], is_growing: false)) catch io.Error { reason: :exists, .. } {}
+    io.save_new(path, head([], is_growing: false)) catch io.Error { reason: :exists, .. } {}
   })
 }
 
