@@ -9,6 +9,7 @@ import server/scenarios {
   run_command, set_disk_fault, start_command, wait, write_file,
 }
 import ./board
+import ./factory
 import ./main
 import ./save_format
 import ./walkthrough { keys_for, solutions }
@@ -840,5 +841,19 @@ test "wherever the save is, a link to it or its folder works as the file itself 
     finish(player)
     expect not player.terminal_output().contains("Not saved")
     expect main_host().edit_disk(disk => disk.files.size) == 1
+  })
+}
+
+test "Ctrl-H undoes a move, in play and at the ending" with scenarios {
+  set_time_limit(120s)
+  on_machine(() => {
+    first = start("--save one")
+    press(first, ">> \x08", "Moves: 1")
+    expect shows(first, 0, ">") and not screen(first).contains(factory.start().room().hint[..20])
+
+    second = start("--save two")
+    press(second, solutions.join(""), "You got back to work")
+    press(second, "\x08", "Moves: 92 (best 93)")
+    expect shows(second, 7, solutions[7].trim_suffix("<"))
   })
 }
