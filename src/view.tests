@@ -842,3 +842,19 @@ test "the question about quitting says whether the game is saved" {
   window.resize((79, 24))
   expect window.text() == in_small_window
 }
+
+test "either Backspace does the same on any screen, after any keys" (
+  is_home: Bool,
+  is_small: Bool,
+  choices: [u8; 3],
+) {
+  var window = Window(one_room(["@.X"], whole_hand))
+  window.press(right.repeat(if is_home { 2 } else { 1 }))
+  for choice in choices { window.press(key_choices[choice % key_choices.size]) }
+  if is_small { window.resize((79, 24)) }
+
+  var other = copy window
+  window.press("\x7f")
+  other.press("\x08")
+  expect other.app == window.app and other.text() == window.text()
+}
