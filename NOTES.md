@@ -57,6 +57,7 @@
 - A restart or a choice that changes neither the factory nor a count leaves nothing to undo.
 - Opening the list of rooms drops a half-chosen swap, and `m` does nothing while another dialog is open.
   The list takes only a reached room's digit, Esc and `m`.
+- Ctrl-H is Backspace too.
 - The ending takes `z` or Backspace, `m` and `q`. A finished game resumes there.
 - A swap that would change nothing is refused, with a message.
 - Wherever these rules say "swap", a press of `[` or `]` is one too. It changes nothing if all four sides

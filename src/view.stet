@@ -136,8 +136,13 @@ fn ending_screen(edit app: App, is_saved: Bool) {
   if app.dialog == :rooms { room_list.show(edit app) }
 }
 
+// Some terminals send Ctrl-H for this key.
+fn is_backspace_pressed() -> Bool {
+  ui.is_pressed(:backspace) or ui.is_pressed(:char('h'), mods: :ctrl)
+}
+
 fn going_back_keys(edit app: App) {
-  if ui.is_pressed(:char('z')) or ui.is_pressed(:backspace) { app.undo() }
+  if ui.is_pressed(:char('z')) or is_backspace_pressed() { app.undo() }
   if ui.is_pressed(:char('m')) { app.open(:rooms) }
 }
 
