@@ -619,6 +619,21 @@ test "SIGTERM waits 30 seconds for the disk, and quitting as long as it takes" w
   })
 }
 
+test "while the last save lags, the screen says so, and no key cuts it short" with scenarios {
+  on_machine(() => {
+    player = resume_in_hall(1s)
+    player.type_text(" qy")
+    wait(1s)
+    waiting = screen(player)
+    expect is_warning(player) and waiting.contains("Waiting for the disk")
+
+    player.type_text(each("\x03", "\x1a", " ", "qy"))
+    wait(1s)
+    expect screen(player) == waiting and player.wait_for_exit(2s) == 0
+    expect screen_on_resuming().contains("Moves: 1")
+  })
+}
+
 const usual_save: Path = "/home/kim/.local/state/hand/save"
 
 // Someone who watches the screen, and asks at every moment what a kill would lose.
