@@ -1,8 +1,9 @@
 # Notes
 
 ## Open questions about the spec
-- Should `[` or `]` warn when it would leave the hand unable to move? The ticket says that one press does
-  it all, but also that it counts as a swap. For now it warns as any swap does, and takes a `y` (rule 3).
+- If the save is a link that leads to nothing as the game starts, should a new game be saved there? The
+  ticket says to save through a link, and to make a removed save again. For now it's saved there, even
+  though a synced folder may just not have caught up yet.
 
 ## Rules that must always hold
 1. Each finger is in exactly one socket or one place in the factory. None is lost, copied or changed,
@@ -16,7 +17,7 @@
 5. The arm takes the hand back only with five fingers.
 6. The game can always be won. However the player reached a room, it can be finished from its start,
    and so can any room that can be chosen.
-7. `q` alone never ends an unfinished game, or any game while saving fails, and a `y` that answers the
+7. `q` alone never ends an unfinished game, or any game that's "Not saved", and a `y` that answers the
    question about quitting never makes a swap.
 8. A resumed game has just the position, counts, history, rooms and bests that were saved. A file that
    isn't an earlier save of this game is never changed, and no kill or power cut spoils a save.
@@ -57,15 +58,14 @@
 - A restart or a choice that changes neither the factory nor a count leaves nothing to undo.
 - Opening the list of rooms drops a half-chosen swap, and `m` does nothing while another dialog is open.
   The list takes only a reached room's digit, Esc and `m`.
-- Ctrl-H is Backspace too.
 - The ending takes `z` or Backspace, `m` and `q`. A finished game resumes there.
 - A swap that would change nothing is refused, with a message.
 - Wherever these rules say "swap", a press of `[` or `]` is one too. It changes nothing if all four sides
   hold the same kind of finger, or are all empty.
+- Settled by the owner: a `[` or `]` that would leave the hand unable to move warns, and takes a `y`.
 - `[` and `]` drop a half-chosen swap, even when they're refused. They do nothing while a dialog or the
   warning is open, in a small window, or at the ending.
-- A `[` that's the next key after an Esc, and comes within half a second, does nothing, even if that Esc
-  closed a dialog. The Esc acts as usual.
+- The Esc of an arrow that comes apart on a slow link acts as any Esc does, so it may close a dialog.
 - A save with a `[` or a `]` in it is refused as damaged, and left alone, by a release from before those keys.
 - In a window smaller than 80 by 24, the game pauses and asks for a larger one. There `q` shows
   "Quit? Your game is saved. y or n" instead, or "Quit and lose your latest moves? y or n" if saving has
@@ -75,12 +75,11 @@
 - Settled by the owner: once the hand is on its arm, `q` quits at once while saving works, and asks as it
   does in play while saving fails, in a window of any size. `n` or Esc goes back to the ending.
 - If saving recovers while the question is open, it stays open, and says that the game is saved.
-- Messages, dialogs and unmade swaps aren't saved. Quitting, Ctrl-C and a closed terminal lose nothing.
+- Messages, dialogs and unmade swaps aren't saved.
 - "Not saved" also shows, and `q` asks as it does when saving fails, from a little before the file lags a
   second behind the game until the disk catches up. No key waits for the disk.
-- Quitting and Ctrl-C wait for the last save for as long as it takes. A closed terminal or a signal such
-  as SIGTERM waits for up to 30 seconds. If the file lags meanwhile, the game's screen gives way to
-  "Not saved" and "Waiting for the disk to take your latest moves.", and no key does anything.
+- If the file lags while the program waits for the last save, the game's screen gives way to "Not saved"
+  and "Waiting for the disk to take your latest moves.", and no key does anything.
 - A new game is saved as it begins, so its file is in use from then on. An empty file isn't a save.
 - A save that fails is tried again by itself, and "Not saved" shows until one succeeds. If the last try
   fails as the program ends, a line on standard error says why, and the exit code is as usual.

@@ -11,7 +11,12 @@ It needs a UTF-8 terminal of at least 80 by 24, and looks best in 256 colors.
 The game saves itself as you play, and the next start resumes it. The save is `hand/save` under
 XDG_STATE_HOME, or else under `~/.local/state`, and `--save FILE` uses FILE instead. If that's
 unreadable, damaged, not a save or in use, the program leaves it alone, says why and exits with 1.
-To begin afresh, with no bests, quit and remove the file.
+The save may be a symbolic link, as to a synced folder. To begin afresh, with no bests, quit and then
+remove the file. A save that's removed while the game runs is made again.
+
+"Not saved" shows if saving fails, if something else takes the save's place, or if the disk falls a
+second behind. Otherwise a kill loses at most the last second's play, provided that nobody touched the
+save in that second. Quitting and Ctrl-C wait for the last save, however long it takes.
 
 ## How to play
 The hand has a socket on each side, and one for a thumb. A finger pulls it only toward that finger's
@@ -34,7 +39,7 @@ The hand's panel says what each arrow would do, and if the machines would push y
 | two of `w` `a` `s` `d` `e` `f` | swap what's in two places: north, west, south, east, the thumb, the floor |
 | `]`, `[` | turn the four sides one place round: clockwise, the other way |
 | Esc | let go of a half-made swap |
-| `z` or Backspace, `r` | undo, restart the room |
+| `z` or Backspace (or Ctrl-H), `r` | undo, restart the room |
 | `m` | list the rooms and your bests, and go back to one by its number |
 | `h`, `?`, `q` | hint, help, quit |
 
@@ -45,6 +50,14 @@ At a corner, `]` moves what's in each side socket one place clockwise: north to 
 south to west and west to north. `[` goes the other way. Empty sockets go round too, and the thumb and
 the floor stay as they are. Either key counts as one swap: it works where a swap does, takes no time,
 is one move and one undo, and warns you first if it would leave the hand unable to move.
+
+## Limits
+- A closed terminal, or a signal such as SIGTERM, waits for the last save for up to 30 seconds.
+- A `[` does nothing if it's the next key after an Esc, and comes within half a second, since it may be
+  part of an arrow. So a slow link can lose an arrow, and one that lags longer can turn the fingers.
+- A disk with no locks is refused.
+- Ctrl-Z doesn't save first.
+- A damaged save has no second copy.
 
 ## What's proved
 These hold in any room, and not just in the game's eight. They start from a room's squares and the
@@ -85,12 +98,13 @@ player's commands. What's drawn, and which key gives which command apart from `y
   over, and that you can't choose a room before you've reached it, are only tested.
 - **Saving.** The game keeps a list of the actions that changed it, and resumes by playing them again.
   No change is left off that list. Starting writes to no file that's already there, and saving goes ahead
-  only if what it read from the file is the beginning of that list. Reading and writing the file are only
+  only if what it read from the file is the beginning of that list. Looking to see whether the save is
+  still there writes nothing. Reading and writing the file are only
   tested, and that includes telling a save from another file. So is that a resumed game has the
   position, counts and bests of the saved one.
 - **Quitting.** In a window of any size, a game that's unfinished or "Not saved" quits only at a `y` to
   the question about quitting, and that `y` makes no swap. This doesn't cover Ctrl-C and signals, which
-  end it at once. When "Not saved" shows is only tested.
+  end it without asking. When "Not saved" shows is only tested.
 
 The proofs say nothing about a call that panics, as one does on a plan with an unknown symbol, no
 entrance, or two fingers on a square. That's checked at run time, and the tests load all eight rooms.
@@ -116,8 +130,13 @@ entrance, or two fingers on a square. That's checked at run time, and the tests 
   counts, the bests and the rooms on the way. The screen's counts, the list of rooms and the ending's
   sum are read back.
 - That quitting, Ctrl-C, a signal and a closed terminal lose nothing, that a kill loses at most a
-  second, and that no kill, power cut or failing disk spoils a save. Power cuts and disks are
-  simulated. A disk that garbles a sector as its power fails could still damage a save.
+  second unless the screen says "Not saved", and that no kill, power cut or failing disk spoils a save.
+  Power cuts and failing disks are simulated. Slow disks are too, and a script delays the built game's
+  real syncs. A disk that garbles a sector as its power fails could still damage a save.
+- That a save that's removed, replaced or damaged is noticed within a second, and that a sound one isn't
+  written while you're idle. A file that's copied over the save is left alone, even in the middle of a
+  slow save, though one that lands in the instant between a look and a write could be missed.
+- That a link to the save works, that an arrow that comes apart turns nothing, and that Ctrl-H undoes.
 - That a save from before there were `[` and `]` resumes, with its history and bests, and is saved again.
 - That a damaged or busy save is refused, where the save goes, and when "Not saved" shows.
 - That the game can always be won. A walkthrough is played through the keyboard from start to end.
