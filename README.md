@@ -134,8 +134,9 @@ entrance, or two fingers on a square. That's checked at run time, and the tests 
   Power cuts and failing disks are simulated. Slow disks are too, and a script delays the built game's
   real syncs. A disk that garbles a sector as its power fails could still damage a save.
 - That a save that's removed, replaced or damaged is noticed within a second, and that a sound one isn't
-  written while you're idle. A file that's copied over the save is left alone, even in the middle of a
-  slow save, though one that lands in the instant between a look and a write could be missed.
+  written while you're idle. A foreign or damaged file that's copied over it is left alone, even in the
+  middle of a slow save, though one that lands in the instant between a look and a write could be
+  missed.
 - That a link to the save works, that an arrow that comes apart turns nothing, and that Ctrl-H undoes.
 - That a save from before there were `[` and `]` resumes, with its history and bests, and is saved again.
 - That a damaged or busy save is refused, where the save goes, and when "Not saved" shows.
