@@ -767,6 +767,15 @@ test "a [ turns the fingers a second after an Esc, or after another key" with sc
   })
 }
 
+test "a key that comes apart after its [ doesn't choose a room" with scenarios {
+  on_machine(() => {
+    player = start()
+    type_slowly(player, [">> m \x1b[", "1;5C"], 80ms)
+    expect screen(player).contains("not reached")
+    press(player, "m", "Moves: 2")
+  })
+}
+
 // Keys that a terminal sends as several bytes.
 table LongKey | bytes: Str {
   up          | "\x1b[A"
