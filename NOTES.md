@@ -66,6 +66,8 @@
 - `[` and `]` drop a half-chosen swap, even when they're refused. They do nothing while a dialog or the
   warning is open, in a small window, or at the ending.
 - The Esc of an arrow that comes apart on a slow link acts as any Esc does, so it may close a dialog.
+- A digit that's the next key after Alt-`[`, and comes within half a second, does nothing. That's how a key
+  such as F5 looks if it comes apart after its `[`.
 - A save with a `[` or a `]` in it is refused as damaged, and left alone, by a release from before those keys.
 - In a window smaller than 80 by 24, the game pauses and asks for a larger one. There `q` shows
   "Quit? Your game is saved. y or n" instead, or "Quit and lose your latest moves? y or n" if saving has

@@ -1,28 +1,38 @@
-// A terminal sends an arrow as Esc, [ and a letter. On a slow link the Esc may come well before the
-// rest, which is then read as keys of their own, and that [ mustn't turn the fingers.
+// A terminal sends an arrow as Esc, [ and a letter, and other keys have digits after the [. On a
+// slow link the rest may come well after the start, and is then read as keys of their own. That [
+// mustn't turn the fingers, and nor may a digit choose a room.
 import bytes { encode_to, try_decode }
 import extra/term_ui as ui
+import extra/tui { Event }
 
 const longest_lag = 500ms
 
-// When the latest key came, if it was Esc.
-type EscapeTime = Duration?
+// If the latest key may have been the start of another: when it came, and whether it had its [.
+type Start = (Duration, Bool)?
 
-// Takes a [ that's the next key after an Esc, and comes soon enough to be part of the same key.
-pub fn drop_late_bracket() {
-  ui.with_state(
-    "keys",
-    "late",
-    none,
-    try_decode<EscapeTime>,
-    encode_to<EscapeTime>,
-    (edit escaped_at) => {
-      now = ui.elapsed()
-      ui.intercept_keys(event => {
-        is_soon = escaped_at is some(then) and now - then <= longest_lag
-        escaped_at = if event is :key(:escape, _) { now } else { none }
-        is_soon and event == :key(:char('['), :plain)
-      })
-    },
-  )
+// Esc and [ together are read as Alt-[.
+fn start_of(event: Event, now: Duration) -> Start {
+  match event {
+    :key(:escape, _) => (now, false)
+    :key(:char('['), :alt) => (now, true)
+    else => none
+  }
+}
+
+fn continues(start: Start, event: Event, now: Duration) -> Bool {
+  some((began, has_bracket)) = start else return false
+  :key(:char(next), :plain) = event else return false
+  now - began <= longest_lag and if has_bracket { next.is_digit() } else { next == '[' }
+}
+
+// Takes a key that comes soon enough to be part of the one before it.
+pub fn intercept() {
+  ui.with_state("keys", "late", none, try_decode<Start>, encode_to<Start>, (edit start) => {
+    now = ui.elapsed()
+    ui.intercept_keys(event => {
+      is_late_part = continues(start, event, now)
+      start = start_of(event, now)
+      is_late_part
+    })
+  })
 }

@@ -45,7 +45,7 @@ pub fn show(edit app: App, is_saved: Bool) {
   // The same y never both quits and makes a swap.
   claim ui.quit never called or Game.confirm_swap never called
 
-  late_keys.drop_late_bracket()
+  late_keys.intercept()
   ui.with_size((columns, rows) => {
     if columns < screen_width or rows < screen_height {
       small_screen(edit app, is_saved)
