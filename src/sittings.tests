@@ -720,6 +720,8 @@ test "on a disk of any speed, a kill loses at most a second unless the screen sa
     }
 
     witness.move()
+    is_untouched = witness.removed_at is none
+    if speed.sync_time <= 100ms and is_untouched { expect not witness.has_seen_warning }
     match farewell {
       :quit => witness.player.type_text("qy")
       :ctrl_c => witness.player.type_text("\x03")
@@ -730,9 +732,7 @@ test "on a disk of any speed, a kill loses at most a second unless the screen sa
     witness.watch(30s)
     expect witness.player.exit_code() is not none
     expect actions_in(usual_save.display()) == witness.move_times.size
-    if speed.sync_time <= 100ms and witness.removed_at is none {
-      expect not witness.has_seen_warning
-    }
+    if speed == :quick and is_untouched { expect not witness.has_seen_warning }
   })
 }
 
