@@ -2,7 +2,7 @@
 import sockets { FakeSignals }
 import system { FakeDisk, FakeEnv, FakeLog, FakeStdin, FakeStdout }
 import unix { FakeTerminal }
-import extra/tui
+import /test/tty { right }
 import ./walkthrough
 
 with Env = FakeEnv { vars: Map.of_pairs([("HOME", "/home/kim")]) },
@@ -13,17 +13,15 @@ with Env = FakeEnv { vars: Map.of_pairs([("HOME", "/home/kim")]) },
   Stdout, Console = FakeStdout.new(),
   Terminal = FakeTerminal.new()
 
-// Only the cells that change are sent, so replay the output up to where the screen is put back.
+// What showed just before the terminal was put back.
 fn last_screen() -> Text {
-  var screen = tui.Pane.new(80, 24, 0)
-  _ = screen.push(Stdout.out.cut_bytes("\x1b[?1049l").0)
-  screen.frame(0).text()
+  tty.screen_from(Stdout.out.cut_bytes("\x1b[?1049l").0, Terminal.columns, Terminal.rows)
 }
 
 test "q quits, and the terminal is put back" {
   // If the q were lost, the program would rightly keep running.
   run_as_written()
-  Stdin.after(1s, "\x1b[C")
+  Stdin.after(1s, right)
   Stdin.after(2s, "qy")
   expect main() == 0 and Terminal.mode is :normal
   expect Stdout.out.contains("The scrap bin")
@@ -31,7 +29,7 @@ test "q quits, and the terminal is put back" {
 
 test "in a small window, the game runs on after a q, and ends well after a y" {
   run_as_written()
-  Stdin.after(1s, "\x1b[C\x1b[C")
+  Stdin.after(1s, right.repeat(2))
   Terminal.after(2s, 79, 24)
   Signals.after(2s, :winch)
   Stdin.after(3s, "q")

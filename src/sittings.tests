@@ -8,6 +8,7 @@ import server/scenarios {
   CommandResult, HostProcess, becomes_true, main_host, read_file, read_file_bytes, remove_file,
   run_command, set_disk_fault, start_command, wait, write_file,
 }
+import /test/tty { Display }
 import ./board
 import ./factory
 import ./main
@@ -18,11 +19,7 @@ fn on_machine(scene: fn()) {
   scenarios.run(main.main, autostart: false, settings: ["HOME=/home/kim"], scene)
 }
 
-fn screen(player: HostProcess) -> Text {
-  var pane = tui.Pane.new(80, 24, 0)
-  _ = pane.push(player.terminal_output().bytes)
-  pane.frame(0).text()
-}
+fn screen(player: HostProcess) -> Text { tty.screen_from(player.terminal_output()) }
 
 // Types these keys, in the walkthrough's symbols, and waits for the screen to show the text.
 fn press(player: HostProcess, keys: Str, expected: Str) {
@@ -639,18 +636,16 @@ const usual_save: Path = "/home/kim/.local/state/hand/save"
 // Someone who watches the screen, and asks at every moment what a kill would lose.
 type Witness {
   player: HostProcess,
-  pane: tui.Pane = tui.Pane.new(80, 24, 0),
-  bytes_seen: Size = 0,
+  display: Display = Display(),
   move_times: List<MonotonicTime> = [],
   removed_at: MonotonicTime? = none,
   has_seen_warning: Bool = false,
 }
 
-fn Witness.screen(edit self) -> Text {
-  output = @player.terminal_output()
-  _ = @pane.push(output.bytes[@bytes_seen..])
-  @bytes_seen = output.size
-  @pane.frame(0).text()
+// This is asked so often that it only plays the output that's new.
+fn Witness.sees(edit self, text: Str) -> Bool {
+  @display.play(@player.terminal_output().bytes[@display.bytes_played..])
+  @display.text().contains(text)
 }
 
 fn Witness.watch(edit self, time: Duration) {
@@ -658,7 +653,7 @@ fn Witness.watch(edit self, time: Duration) {
     wait(50ms)
     if @player.exit_code() is not none { return }
 
-    is_warned = @screen().contains("Not saved")
+    is_warned = @sees("Not saved")
     @has_seen_warning = @has_seen_warning or is_warned
     second_ago = Clock.monotonic() - 1s
     if is_warned or (@removed_at is some(then) and then > second_ago) { continue }
@@ -673,7 +668,7 @@ fn Witness.move(edit self) {
   @player.type_text(keys_for(if is_step { ">" } else { "z" }))
   @move_times.push(Clock.monotonic())
   @watch(50ms)
-  expect @screen().contains(if is_step { "Moves: 1" } else { "Moves: 0" })
+  expect @sees(if is_step { "Moves: 1" } else { "Moves: 0" })
 }
 
 table DiskSpeed | sync_time: Duration {
@@ -778,8 +773,8 @@ test "a key that comes apart after its [ doesn't choose a room" with scenarios {
 
 // Keys that a terminal sends as several bytes.
 table LongKey | bytes: Str {
-  up          | "\x1b[A"
-  right       | "\x1b[C"
+  up          | tty.up
+  right       | tty.right
   keypad_left | "\x1bOD"
   ctrl_right  | "\x1b[1;5C"
   delete      | "\x1b[3~"

@@ -1,6 +1,7 @@
 // A Session runs the view with no terminal.
 import random
 import extra/tui { Frame }
+import /test/tty { down, escape, left, right, up }
 import ./cells { Cells }
 import ./factory
 import ./grid { Spot }
@@ -8,12 +9,6 @@ import ./hand { Hand, Kind }
 import ./helpers { crowded_factory, one_room, whole_hand }
 import ./room { Room }
 import ./walkthrough { arriving_in, keys_for, solutions }
-
-const up = "\x1b[A"
-const down = "\x1b[B"
-const right = "\x1b[C"
-const left = "\x1b[D"
-const escape = "\x1b"
 
 fn render(edit session: ui.Session, edit app: App, is_saved: Bool = true) -> Frame {
   session.render((edit provider) => with ui.View = edit provider { show(edit app, is_saved) })

@@ -1,4 +1,5 @@
 // A way through each room, and a player for it.
+import /test/tty
 import ./factory
 import ./grid { Direction }
 import ./world { Slot, Swap, World }
@@ -73,8 +74,8 @@ pub fn keys_for(solution: Str) -> Text {
   solution
     .replace(" ", "")
     .replace("_", " ")
-    .replace("^", "\x1b[A")
-    .replace("v", "\x1b[B")
-    .replace(">", "\x1b[C")
-    .replace("<", "\x1b[D")
+    .replace("^", tty.up)
+    .replace("v", tty.down)
+    .replace(">", tty.right)
+    .replace("<", tty.left)
 }

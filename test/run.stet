@@ -1,16 +1,12 @@
 // Types into the built program, PROGRAM, on a terminal of its own, and checks what it draws.
 //
-// It plays the first two rooms over several sittings, and then a very long game. src/main.tests
-// plays the whole game on a fake terminal.
+// It plays the first two rooms over several sittings, kills and resumes a very long game, and then
+// presses [ and ] thousands of times. src/main.tests plays the whole game on a fake terminal.
 import exec
 import net
 import tasks
 import ./sitting { Sitting }
-
-const up = "\x1b[A"
-const down = "\x1b[B"
-const right = "\x1b[C"
-const left = "\x1b[D"
+import ./tty { down, left, right, up }
 
 fn quit_after_first_room() {
   var sitting = Sitting()

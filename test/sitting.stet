@@ -3,10 +3,9 @@ import exec
 import net
 import settings
 import tasks
-import extra/tui
+import ./tty { Display }
 
-// `screen` is a terminal emulator.
-pub type Sitting { pub child: exec.Child, screen: tui.Pane }
+pub type Sitting { pub child: exec.Child, display: Display }
 
 pub fn program() -> Setting { settings.text("PROGRAM") else panic("PROGRAM isn't set") }
 
@@ -22,7 +21,7 @@ pub fn Sitting.start(command: exec.Command) -> Sitting {
   }
 
   :started(child) = exec.start(command, options) else panic("it didn't start")
-  Sitting { child, screen: tui.Pane.new(80, 24, 0) }
+  Sitting { child, display: Display() }
 }
 
 pub fn Sitting.terminal(self) -> net.ConnId {
@@ -32,9 +31,9 @@ pub fn Sitting.terminal(self) -> net.ConnId {
 // Types the keys, and plays the program's output on the screen until that shows `text`.
 pub fn Sitting.press(edit self, keys: Str, text: Str) {
   @terminal().add(keys.bytes)
-  while not @screen.frame(0).text().contains(text) {
+  while not @display.text().contains(text) {
     output = tasks.limit_waits(10s, () => @terminal().next()) catch _ { none }
-    _ = @screen.push(output else panic("it didn't show {text}, but {@screen.frame(0).text()}"))
+    @display.play(output else panic("it didn't show {text}, but {@display.text()}"))
   }
 }
 

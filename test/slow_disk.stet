@@ -6,6 +6,7 @@ import net
 import settings
 import tasks
 import ./sitting { Sitting, program }
+import ./tty { right }
 
 fn on_slow_disk() -> Sitting {
   Sitting.start(
@@ -22,8 +23,8 @@ fn expect_resumes(text: Str) {
 fn hang_up_while_behind() {
   var sitting = on_slow_disk()
   sitting.press("", "Moves: 0")
-  sitting.press("\x1b[C", "Not saved")
-  sitting.press("\x1b[C", "Moves: 2")
+  sitting.press(right, "Not saved")
+  sitting.press(right, "Moves: 2")
   Net.close(sitting.terminal())
   _ = exec.wait_for_end(take sitting.child)
   expect_resumes("Moves: 2")
