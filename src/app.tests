@@ -1,17 +1,6 @@
 import tasks
+import ./commands { Command, obey }
 import ./walkthrough { arriving_in }
-
-type Command =
-  | step(Direction)
-  | wait
-  | pick(Slot)
-  | rotate(Rotation)
-  | confirm
-  | undo
-  | restart
-  | choose(u8)
-  | hint
-  | cancel
 
 // `ui.run` copies the app twice for each key, so a copy mustn't cost more as the game goes on.
 // This stops the test if one takes more than a few screens' worth of memory.
@@ -41,21 +30,6 @@ test "a very long game can be restarted, undone and dropped" {
 
   app.undo()
   expect app.game.world == waited and app.game.move_count() == 100_001
-}
-
-fn obey(edit app: App, command: Command) {
-  match command {
-    :step(direction) => app.step(direction)
-    :wait => app.wait()
-    :pick(slot) => app.pick(slot)
-    :rotate(rotation) => app.rotate(rotation)
-    :confirm => app.confirm_swap()
-    :undo => app.undo()
-    :restart => app.restart_room()
-    :choose(room) => app.choose_room(room % 8)
-    :hint => app.give_hint()
-    :cancel => app.cancel()
-  }
 }
 
 test "no commands make the app costly to copy, however often they're given" (

@@ -87,6 +87,31 @@ test "undo takes back steps, waits and swaps, and skips what changed nothing" {
   expect game.world == start and not game.undo()
 }
 
+// The interface drops a warning before each command, so only a direct call can show this.
+test "any other action does just what it would have done with no warning open" {
+  var plain = Game.new(one_room([".@.."], Hand { east: :stiff }))
+  if each(true, false) { _ = plain.step(:east) }
+  var warned = copy plain
+  warned.swap(:exchange(from_east, :floor))
+  expect warned.risky_swap is not none
+
+  action = each(
+    Action.step(:east),
+    :step(:north),
+    :wait,
+    :swap(SlotPair { first: from_east, second: :socket(:west) }),
+    :swap(SlotPair { first: :floor, second: :floor }),
+    :rotate(:clockwise),
+    :undo,
+    :restart,
+    :choose(0),
+    :choose(1),
+  )
+  plain.repeat(action)
+  warned.repeat(action)
+  expect warned == plain and warned.risky_swap is none
+}
+
 test "a warning lapses at an undo" {
   var game = Game.new(one_room(["@.."], Hand { east: :stiff }))
   _ = game.step(:east)

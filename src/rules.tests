@@ -1,5 +1,7 @@
 // Random play in the real rooms, with the rules in NOTES.md checked after each command.
 import random
+import ./app { App }
+import ./commands { Command, chosen_room, obey }
 import ./factory
 import ./game { Action, Game, SlotPair }
 import ./grid { Direction }
@@ -7,9 +9,7 @@ import ./hand { Hand, Socket }
 import ./helpers { crowded_factory, whole_hand }
 import ./room { Room }
 import ./walkthrough
-import ./world { Rotation, Swap, World }
-
-type Command = step(Direction) | wait | swap(Swap) | confirm | undo | restart | choose(u8)
+import ./world { Rotation, World }
 
 // Random commands rarely get far, so each run starts part of the way along the walkthrough.
 fn partway(room: Int, words: Int) -> World {
@@ -17,18 +17,6 @@ fn partway(room: Int, words: Int) -> World {
   script = walkthrough.solutions[room].words().list()
   walkthrough.play(edit world, script[..words % (script.size + 1)].join(" "))
   world
-}
-
-fn obey(edit game: Game, command: Command) {
-  match command {
-    :step(direction) => _ = game.step(direction)
-    :wait => game.wait()
-    :swap(swap) => game.swap(swap) catch _ {}
-    :confirm => game.confirm_swap()
-    :undo => _ = game.undo()
-    :restart => game.restart_room()
-    :choose(room) => _ = game.choose_room(room % 9)
-  }
 }
 
 fn check_places(world: World) {
@@ -57,29 +45,33 @@ fn expect_resumable(start: World, take game: Game) {
 
 test "no play breaks a rule" (head_start: u8, commands: List<Command>) {
   start = partway(each(0..walkthrough.solutions.size), head_start)
-  var game = Game.new(start)
-  for command in commands {
-    before = game.world
-    obey(edit game, command)
-    after = game.world
+  var app = App.new(start)
+
+  // They're given twice over, since many of them change nothing.
+  for command in commands + commands {
+    before = app.game.world
+    obey(edit app, command)
+    after = app.game.world
     check_places(after)
     expect after.fingers.list.map(finger => finger.kind)
       == start.fingers.list.map(finger => finger.kind)
     if after.is_home { expect after.fingers.fitted_count() == 5 }
 
-    if command is :swap(_) | :confirm {
+    if command is :swap(_) | :pick(_) | :confirm {
       expect after.spot == before.spot and after.sweepers == before.sweepers
     }
 
-    if command is :swap(_) and after != before { expect can_leave_square(after) }
+    if command is :swap(_) | :pick(_) and after != before { expect can_leave_square(after) }
   }
 
-  expect_resumable(start, game)
+  expect_resumable(start, app.game)
+  var game = copy app.game
   while game.undo() {}
   expect game.world == start
 }
 
-// The counts and the records, from the ticket's words. It keeps whole worlds, in plain lists.
+// The counts and the records, from "Counting and going back" in NOTES.md. It keeps whole worlds, in
+// plain lists.
 data ModelMoment { world: World, visit_start: World, moves: Int = 0, total: Int = 0 }
 type Model { moments: List<ModelMoment>, arrivals: Map<Int, ModelMoment>, scores: List<(Int, Int)> }
 
@@ -94,7 +86,7 @@ fn Model.obey(edit self, command: Command, after: World) {
     :restart => if now.world != now.visit_start or now.moves != 0 {
       next = ModelMoment { ..now, world: now.visit_start, moves: 0, total: now.total + 1 }
     }
-    :choose(room) => next = @arrivals.get(room % 9) else now
+    :choose(number) => next = @arrivals.get(chosen_room(number)) else now
     else => if after != now.world {
       next = ModelMoment { ..now, world: after, moves: now.moves + 1, total: now.total + 1 }
       if after.is_home and not now.world.is_home { @scores.push((after.spot.room, next.moves)) }
@@ -136,11 +128,12 @@ test "counts, bests and arrivals match a plain model, and the journal gives them
   var rng = random.new(seed)
   start = if each(true, false) { short_factory() } else { crowded_factory(edit rng) }
   first = ModelMoment { world: start, visit_start: start }
-  var game = Game.new(start)
+  var app = App.new(start)
   var model = Model { moments: [first], arrivals: Map.of_pairs([(0, first)]), scores: [] }
   for _ in 0..150 {
     command = random_command(edit rng)
-    obey(edit game, command)
+    obey(edit app, command)
+    game = app.game
     model.obey(command, game.world)
     now = model.now()
     expect game.world == now.world and game.past.size == model.moments.size - 1
@@ -152,7 +145,7 @@ test "counts, bests and arrivals match a plain model, and the journal gives them
     }
   }
 
-  expect_resumable(start, game)
+  expect_resumable(start, app.game)
 }
 
 test "a journal is refused if one of its actions would change nothing" {
