@@ -1,6 +1,7 @@
 import file_details
 import system { FakeDisk }
 import ./factory
+import ./save_format { whole }
 
 with Fs, Disk, FileInfo, FileControl = FakeDisk.new()
 
@@ -34,8 +35,6 @@ test "only the folder that's given is made" {
   _ = file.resume(factory.start())
   expect file.is_held() and Fs.files.has("state/hand/save")
 }
-
-fn whole(log: [u8]) -> List<u8> { head(log, is_growing: false) + log }
 
 test "a file that's refused is left alone" {
   (contents, fault) = each(

@@ -10,7 +10,13 @@ const sample: List<Action> = [
   :choose(1),
 ]
 
-fn whole(log: [u8]) -> List<u8> { head(log, is_growing: false) + log }
+// The bytes of a finished save with this log.
+pub fn whole(log: [u8]) -> List<u8> { head(log, is_growing: false) + log }
+
+// The bytes of a save that a release really wrote, from the hex of all that follows its title.
+pub fn recorded(hex: Str) -> List<u8> {
+  concat(["Hand Returning to Work, save 1\n", codec.from_hex(hex) else panic("it's hex")])
+}
 
 test "a save gives back its actions, and its log begins with each earlier log" (
   earlier: List<Action>,
@@ -46,12 +52,12 @@ expect log_in("hello") fails :not_a_save
 expect decode("hello") fails :damaged
 
 test "a save that was written by the first release with saves still opens" {
-  after_title = codec.from_hex(
+  saved = recorded(
     "00000000000000240074c7bd9a"
       + "c14bddc06f72c08ec5c1a3e382257fc090c0fab4c17ee6c06f72c07f0fc070efc1bfda01"
-  ) else panic("it's hex")
-  expect decode(log_in(concat(["Hand Returning to Work, save 1\n", after_title]))) == sample
+  )
+  expect decode(log_in(saved)) == sample
 
   // It can only be saved again if its actions are still written as they were.
-  expect whole(encode(sample))[title.size..] == after_title
+  expect whole(encode(sample)) == saved
 }

@@ -1,5 +1,4 @@
 // These tests start the program again and again, on a simulated machine.
-import codec
 import file_details
 import io
 import unix
@@ -102,7 +101,7 @@ test "a ] drops a half-chosen swap, and is saved with the rest of the play" with
 
 // What the program wrote before it had [ and ], after two rooms of the walkthrough and three waits.
 fn earlier_save() -> List<u8> {
-  after_title = codec.from_hex(
+  save_format.recorded(
     "00000000000001c800b592c6c4c14bddc06f72c14bddc06f72c1a3e382257fc090c17ee6c05d23c17ee6c06f"
       + "72c14bddc05d23c14bddc05d23c14bddc05d23c1a3e382257fc090c17ee6c05d23c17ee6c0eb49c1a3e38225"
       + "7fc090c0fab4c17ee6c06f72c14bddc0eb49c14bddc06f72c14bddc06f72c14bddc06f72c14bddc06f72c14b"
@@ -114,8 +113,7 @@ fn earlier_save() -> List<u8> {
       + "a3e382257fc090c17ee6c05d23c17ee6c047a3c1a3e382257fc090c0fab4c17ee6c047a3c14bddc047a3c14b"
       + "ddc047a3c14bddc047a3c14bddc05d23c14bddc047a3c14bddc047a3c14bddc0eb49c14bddc0eb49c14bddc0"
       + "47a3c14bddc047a3c14bddc047a3c14bddc047a3c08ec5c08ec5c08ec5"
-  ) else panic("it's hex")
-  concat(["Hand Returning to Work, save 1\n", after_title])
+  )
 }
 
 test "an earlier release's save resumes, with its history and bests, and grows" with scenarios {
