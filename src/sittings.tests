@@ -2,49 +2,21 @@
 import file_details
 import io
 import unix
-import extra/tui
 import server/scenarios {
   CommandResult, HostProcess, becomes_true, main_host, read_file, read_file_bytes, remove_file,
   run_command, set_disk_fault, start_command, wait, write_file,
 }
 import /test/tty { Display }
-import ./board
+import ./disk {
+  actions_in, bytes_of, disk_changes, make_folder, overwrite, remove_folder, replace_file,
+  usual_save,
+}
 import ./factory
-import ./main
+import ./player {
+  finish, kill, on_machine, press, says_not_saved, screen, shows, start, start_in_hall,
+}
 import ./save_format
 import ./walkthrough { keys_for, solutions }
-
-fn on_machine(scene: fn()) {
-  scenarios.run(main.main, autostart: false, settings: ["HOME=/home/kim"], scene)
-}
-
-fn screen(player: HostProcess) -> Text { tty.screen_from(player.terminal_output()) }
-
-// Types these keys, in the walkthrough's symbols, and waits for the screen to show the text.
-fn press(player: HostProcess, keys: Str, expected: Str) {
-  player.type_text(keys_for(keys))
-  expect becomes_true(1s, () => screen(player).contains(expected))
-}
-
-fn start(arguments: Str = "") -> HostProcess {
-  player = start_command(arguments, has_terminal: true)
-  press(player, "", "q quit")
-  player
-}
-
-fn finish(player: HostProcess, keys: Str = "qy", exit_code: Int = 0) {
-  player.type_text(keys_for(keys))
-  expect player.wait_for_exit(1s) == exit_code
-}
-
-// Whether the board shows the factory as these keys leave it, from the start of this room.
-fn shows(player: HostProcess, room: Int, keys: Str) -> Bool {
-  var world = walkthrough.arriving_in(room), drawing = tui.Frame.new((board.width, board.height))
-  walkthrough.play(edit world, keys)
-  board.draw(edit drawing, world)
-  lines = screen(player).lines().map(line => copy line)
-  every y, row in drawing.text().lines() { lines[y + 1].starts_with("│{row}") }
-}
 
 test "a game resumes with its history, and without a half-made swap or a warning" with scenarios {
   on_machine(() => {
@@ -100,7 +72,7 @@ test "a ] drops a half-chosen swap, and is saved with the rest of the play" with
 }
 
 // What the program wrote before it had [ and ], after two rooms of the walkthrough and three waits.
-fn earlier_save() -> List<u8> {
+fn save_from_before_turning() -> List<u8> {
   save_format.recorded(
     "00000000000001c800b592c6c4c14bddc06f72c14bddc06f72c1a3e382257fc090c17ee6c05d23c17ee6c06f"
       + "72c14bddc05d23c14bddc05d23c14bddc05d23c1a3e382257fc090c17ee6c05d23c17ee6c0eb49c1a3e38225"
@@ -118,7 +90,7 @@ fn earlier_save() -> List<u8> {
 
 test "an earlier release's save resumes, with its history and bests, and grows" with scenarios {
   on_machine(() => {
-    write_file("game", earlier_save())
+    write_file("game", save_from_before_turning())
     first = start("--save game")
     expect shows(first, 2, "___") and screen(first).contains("Moves: 3")
     press(first, "m", "best 21")
@@ -165,7 +137,7 @@ test "with no home, the game can be played but isn't saved" with scenarios {
   on_machine(() => {
     player = start("HOME=")
     press(player, ">", "Moves: 1")
-    expect screen(player).contains("Not saved")
+    expect says_not_saved(player)
     finish(player)
   })
 }
@@ -187,11 +159,6 @@ test "a file that isn't a save, or is damaged, is named and left alone" with sce
     expect run_command("--save real") == refusal("real", "the save is damaged")
     expect read_file_bytes("real") == changed
   })
-}
-
-fn kill(player: HostProcess) {
-  player.signal(:kill)
-  expect player.wait_for_exit(1s) is not none
 }
 
 test "a killed game resumes, and can be restarted and undone" with scenarios {
@@ -253,18 +220,18 @@ test "with no folder the game isn't saved, until the folder is made" with scenar
   on_machine(() => {
     first = start("--save later/game")
     press(first, ">", "Moves: 1")
-    expect shows(first, 0, ">") and screen(first).contains("Not saved")
+    expect shows(first, 0, ">") and says_not_saved(first)
     press(first, "q", "Your latest moves aren't saved.")
     first.resize(79, 24)
     press(first, "", "Quit and lose your latest moves? y or n")
     press(first, "n", "Enlarge the window")
     first.resize(80, 24)
     press(first, "", "Moves: 1")
-    expect screen(first).contains("Not saved")
+    expect says_not_saved(first)
 
     write_file("later/other", "")
     press(first, ">", "Moves: 2")
-    expect becomes_true(1s, () => not screen(first).contains("Not saved"))
+    expect becomes_true(1s, () => not says_not_saved(first))
     finish(first)
 
     second = start("--save later/game")
@@ -282,10 +249,10 @@ test "q asks at the ending until the game is saved" with scenarios {
     press(first, "n", "Enlarge the window")
     first.resize(80, 24)
     press(first, "", "You got back to work in 338 moves.")
-    expect screen(first).contains("Not saved") and not screen(first).contains("Quit?")
+    expect says_not_saved(first) and not screen(first).contains("Quit?")
 
     write_file("later/other", "")
-    expect becomes_true(1s, () => not screen(first).contains("Not saved"))
+    expect becomes_true(1s, () => not says_not_saved(first))
     finish(first, "q")
     expect screen(start("--save later/game")).contains("Your best rooms add up to 338 moves.")
   })
@@ -297,7 +264,7 @@ test "a save that fails is tried again with no key, and a last failure is told" 
     set_disk_fault(:full)
     press(first, ">", "Not saved")
     set_disk_fault(:ok)
-    expect becomes_true(1s, () => not screen(first).contains("Not saved"))
+    expect becomes_true(1s, () => not says_not_saved(first))
 
     set_disk_fault(:full)
     finish(first, "> qy")
@@ -333,33 +300,6 @@ test "a kill or a failing disk at any point never spoils the save" with scenario
   })
 }
 
-// Changes the file's bytes in place, as cp does. Its time is put back, so that gives nothing away.
-fn overwrite(path: Path, contents: [u8]) {
-  main_host().run_function(() => {
-    file = io.open_to_write(path, durable: false)
-    modified = file.stat().modified
-    file.resize(0)
-    file.write_at(0, contents)
-    file_details.set_metadata(file, modified: modified)
-  })
-}
-
-// Renames a new file over it, as a program that syncs folders does.
-fn replace_file(path: Path, contents: [u8]) {
-  main_host().run_function(() => io.save(path, contents, durable: false))
-}
-
-fn bytes_of(path: Str) -> List<u8> { read_file_bytes(path) else panic("it isn't there") }
-
-fn is_warning(player: HostProcess) -> Bool { screen(player).contains("Not saved") }
-
-fn start_in_hall(arguments: Str) -> HostProcess {
-  player = start(arguments)
-  press(player, solutions[..2].join(""), "The sweeping hall")
-  wait(1s)
-  player
-}
-
 test "a save that's replaced or cut is noticed with no key, and left alone" with scenarios {
   on_machine(() => {
     finish(start("--save other"), "ds qy")
@@ -367,7 +307,7 @@ test "a save that's replaced or cut is noticed with no key, and left alone" with
     spoiled = if each(true, false) { bytes_of("other") } else { copy bytes_of("game")[..100] }
     overwrite("game", spoiled)
     wait(1s)
-    expect is_warning(first)
+    expect says_not_saved(first)
     press(first, "q", "Your latest moves aren't saved.")
     expect bytes_of("game") == spoiled
 
@@ -383,10 +323,6 @@ test "a save that's replaced or cut is noticed with no key, and left alone" with
   })
 }
 
-fn remove_folder(path: Path) { main_host().run_function(() => io.remove_tree(path)) }
-
-fn make_folder(path: Path) { main_host().run_function(() => io.make_folders(path)) }
-
 test "q asks at the ending once the save's folder has been removed" with scenarios {
   set_time_limit(120s)
   on_machine(() => {
@@ -396,19 +332,16 @@ test "q asks at the ending once the save's folder has been removed" with scenari
     wait(1s)
     remove_folder("d")
     wait(1s)
-    expect is_warning(first)
+    expect says_not_saved(first)
     press(first, "q", "Your latest moves aren't saved.")
     press(first, "n", "You got back to work")
 
     make_folder("d")
-    expect becomes_true(1s, () => not is_warning(first))
+    expect becomes_true(1s, () => not says_not_saved(first))
     finish(first, "q")
     expect screen(start("--save d/game")).contains("Your best rooms add up to 338 moves.")
   })
 }
-
-// How many writes, syncs and other changes the disk has been asked for.
-fn disk_changes() -> Int { main_host().edit_disk(disk => disk.changes_tried) }
 
 test "an idle game writes nothing, until its save is removed" with scenarios {
   on_machine(() => {
@@ -426,14 +359,8 @@ test "an idle game writes nothing, until its save is removed" with scenarios {
   })
 }
 
-// How many actions a start would resume from this file, or none if it would find no save there.
-fn actions_in(path: Str) -> Size? {
-  contents = try read_file_bytes(path)
-  save_format.decode(save_format.log_in(contents)).size catch _ { none }
-}
-
 // What another program may put in the save's place.
-type Impostor = same_save | earlier_save | another_game | cut(u8) | garbled(u8) | lengthened
+type Impostor = latest_save | first_save | another_game | cut(u8) | garbled(u8) | lengthened
 
 type Happening =
   | play
@@ -449,8 +376,8 @@ type Happenings = List<Happening> where it.size <= 8
 fn Impostor.contents(self, saves: [List<u8>], other: [u8]) -> List<u8> {
   var latest = copy saves[saves.size - 1]
   match self {
-    :same_save => {}
-    :earlier_save => return saves[0]
+    :latest_save => {}
+    :first_save => return saves[0]
     :another_game => return other
     :cut(size) => latest.truncate(size % latest.size)
     :garbled(at) => latest[at % latest.size] ^= 0x10
@@ -505,8 +432,8 @@ test "whatever happens to the save, a second later it holds the game or the scre
       wait(1s)
       if is_sound { expect disk_changes() == changes }
       if intruder is some(contents) { expect bytes_of("d/game") == contents }
-      expect is_warning(player) == (intruder is not none or not has_folder)
-      if not is_warning(player) {
+      expect says_not_saved(player) == (intruder is not none or not has_folder)
+      if not says_not_saved(player) {
         expect actions_in("d/game") == actions
         saves.push(bytes_of("d/game"))
       }
@@ -523,7 +450,7 @@ test "another game that's copied over the save during a slow sync is left alone"
     wait(500ms)
     overwrite("game", bytes_of("other"))
     wait(10s)
-    expect bytes_of("game") == bytes_of("other") and is_warning(player)
+    expect bytes_of("game") == bytes_of("other") and says_not_saved(player)
   })
 }
 
@@ -553,7 +480,7 @@ test "whatever is copied over the save, and whenever, it's left alone or stays a
       }
     }
 
-    expect is_warning(player) == not saves.has(contents)
+    expect says_not_saved(player) == not saves.has(contents)
     if saves.has(contents) { expect actions_in("game") == 2 }
   })
 }
@@ -577,10 +504,10 @@ test "q says that moves aren't saved until a slow disk has caught up" with scena
     expect screen(player).contains("Moves: 3")
     wait(1.5s)
     press(player, "q", "Quit?")
-    expect screen(player).contains("Your latest moves aren't saved.") and is_warning(player)
+    expect screen(player).contains("Your latest moves aren't saved.") and says_not_saved(player)
 
     wait(10s)
-    expect screen(player).contains("Your game is saved.") and not is_warning(player)
+    expect screen(player).contains("Your game is saved.") and not says_not_saved(player)
     kill(player)
     expect screen_on_resuming().contains("Moves: 3")
   })
@@ -620,7 +547,7 @@ test "while the last save lags, the screen says so, and no key cuts it short" wi
     player.type_text(" qy")
     wait(1s)
     waiting = screen(player)
-    expect is_warning(player) and waiting.contains("Waiting for the disk")
+    expect says_not_saved(player) and waiting.contains("Waiting for the disk")
 
     player.type_text(each("\x03", "\x1a", " ", "qy"))
     wait(1s)
@@ -629,15 +556,13 @@ test "while the last save lags, the screen says so, and no key cuts it short" wi
   })
 }
 
-const usual_save: Path = "/home/kim/.local/state/hand/save"
-
 // Someone who watches the screen, and asks at every moment what a kill would lose.
 type Witness {
   player: HostProcess,
   display: Display = Display(),
   move_times: List<MonotonicTime> = [],
   removed_at: MonotonicTime? = none,
-  has_seen_warning: Bool = false,
+  has_seen_not_saved: Bool = false,
 }
 
 // This is asked so often that it only plays the output that's new.
@@ -651,10 +576,10 @@ fn Witness.watch(edit self, time: Duration) {
     wait(50ms)
     if @player.exit_code() is not none { return }
 
-    is_warned = @sees("Not saved")
-    @has_seen_warning = @has_seen_warning or is_warned
+    is_told = @sees("Not saved")
+    @has_seen_not_saved = @has_seen_not_saved or is_told
     second_ago = Clock.monotonic() - 1s
-    if is_warned or (@removed_at is some(then) and then > second_ago) { continue }
+    if is_told or (@removed_at is some(then) and then > second_ago) { continue }
     expect (actions_in(usual_save.display()) else 0)
       >= @move_times.count(then => then <= second_ago)
   }
@@ -714,7 +639,7 @@ test "on a disk of any speed, a kill loses at most a second unless the screen sa
 
     witness.move()
     is_untouched = witness.removed_at is none
-    if speed.sync_time <= 100ms and is_untouched { expect not witness.has_seen_warning }
+    if speed.sync_time <= 100ms and is_untouched { expect not witness.has_seen_not_saved }
     match farewell {
       :quit => witness.player.type_text("qy")
       :ctrl_c => witness.player.type_text("\x03")
@@ -725,7 +650,7 @@ test "on a disk of any speed, a kill loses at most a second unless the screen sa
     witness.watch(30s)
     expect witness.player.exit_code() is not none
     expect actions_in(usual_save.display()) == witness.move_times.size
-    if speed == :quick and is_untouched { expect not witness.has_seen_warning }
+    if speed == :quick and is_untouched { expect not witness.has_seen_not_saved }
   })
 }
 
@@ -825,7 +750,7 @@ test "a save that's moved elsewhere is resumed and saved through a link" with sc
     leave_link(usual_save, "/sync/save")
 
     player = start()
-    expect shows(player, 2, "") and not is_warning(player)
+    expect shows(player, 2, "") and not says_not_saved(player)
     finish(player, "_ qy")
     expect not player.terminal_output().contains("hand:") and is_link(usual_save)
     expect screen(start("--save /sync/save")).contains("Moves: 1")
