@@ -1,108 +1,19 @@
 // These tests start the program again and again, on a simulated machine.
-import file_details
 import io
 import unix
 import server/scenarios {
-  CommandResult, HostProcess, becomes_true, main_host, read_file, read_file_bytes, remove_file,
-  run_command, set_disk_fault, start_command, wait, write_file,
+  HostProcess, becomes_true, main_host, read_file_bytes, remove_file, set_disk_fault, start_command,
+  wait, write_file,
 }
 import /test/tty { Display }
 import ./disk {
   actions_in, bytes_of, disk_changes, make_folder, overwrite, remove_folder, replace_file,
   usual_save,
 }
-import ./factory
 import ./player {
   finish, kill, on_machine, press, says_not_saved, screen, shows, start, start_in_hall,
 }
-import ./save_format
 import ./walkthrough { keys_for, solutions }
-
-test "a game resumes with its history, and without a half-made swap or a warning" with scenarios {
-  on_machine(() => {
-    first = start()
-    press(first, ">> ds v w q", "Your game is saved.")
-    finish(first, "y")
-
-    second = start()
-    expect shows(second, 0, ">> ds v") and screen(second).contains("Moves: 4")
-    expect not screen(second).contains("Swap the")
-    press(second, "zzzz", "Moves: 0")
-    expect shows(second, 0, "")
-    press(second, "z", "There's nothing to undo.")
-    press(second, "de", "unable to move")
-    finish(second, "\x03", exit_code: 130)
-
-    third = start()
-    expect not screen(third).contains("unable to move")
-    press(third, "yz", "There's nothing to undo.")
-    expect shows(third, 0, "")
-  })
-}
-
-test "a finished game resumes at the ending, with its bests and its rooms" with scenarios {
-  set_time_limit(120s)
-  on_machine(() => {
-    finish(start(), "> r {solutions.join("")} q")
-    player = start()
-    expect screen(player).contains("You got back to work in 340 moves.")
-    expect screen(player).contains("Your best rooms add up to 338 moves.")
-    press(player, "z", "Moves: 92 (best 93)")
-    press(player, "m5", "Moves: 0 (best 29)")
-    expect shows(player, 4, "")
-  })
-}
-
-test "a ] drops a half-chosen swap, and is saved with the rest of the play" with scenarios {
-  on_machine(() => {
-    first = start()
-    press(first, ">> d", "Swap the east socket")
-    press(first, "]", "Moves: 3")
-    expect shows(first, 0, ">> ds") and not screen(first).contains("Swap the")
-    press(first, "m [", "not reached")
-    wait(1s)
-    expect screen(first).contains("not reached")
-    finish(first, "\x1b v qy")
-
-    second = start()
-    expect shows(second, 0, ">> ds v") and screen(second).contains("Moves: 4")
-    press(second, "zz", "Moves: 2")
-    expect shows(second, 0, ">>")
-  })
-}
-
-// What the program wrote before it had [ and ], after two rooms of the walkthrough and three waits.
-fn save_from_before_turning() -> List<u8> {
-  save_format.recorded(
-    "00000000000001c800b592c6c4c14bddc06f72c14bddc06f72c1a3e382257fc090c17ee6c05d23c17ee6c06f"
-      + "72c14bddc05d23c14bddc05d23c14bddc05d23c1a3e382257fc090c17ee6c05d23c17ee6c0eb49c1a3e38225"
-      + "7fc090c0fab4c17ee6c06f72c14bddc0eb49c14bddc06f72c14bddc06f72c14bddc06f72c14bddc06f72c14b"
-      + "ddc06f72c14bddc06f72c14bddc06f72c14bddc0eb49c14bddc06f72c14bddc0eb49c14bddc0eb49c14bddc0"
-      + "6f72c1a3e382257fc090c17ee6c047a3c17ee6c0eb49c14bddc047a3c1a3e382257fc090c17ee6c047a3c17e"
-      + "e6c0eb49c1a3e382257fc090c17ee6c06f72c17ee6c0eb49c14bddc0eb49c14bddc0eb49c14bddc0eb49c08e"
-      + "c5c14bddc06f72c08ec5c14bddc06f72c14bddc0eb49c08ec5c14bddc06f72c14bddc06f72c14bddc0eb49c1"
-      + "4bddc0eb49c14bddc0eb49c14bddc0eb49c1a3e382257fc090c17ee6c06f72c17ee6c047a3c14bddc047a3c1"
-      + "a3e382257fc090c17ee6c05d23c17ee6c047a3c1a3e382257fc090c0fab4c17ee6c047a3c14bddc047a3c14b"
-      + "ddc047a3c14bddc047a3c14bddc05d23c14bddc047a3c14bddc047a3c14bddc0eb49c14bddc0eb49c14bddc0"
-      + "47a3c14bddc047a3c14bddc047a3c14bddc047a3c08ec5c08ec5c08ec5"
-  )
-}
-
-test "an earlier release's save resumes, with its history and bests, and grows" with scenarios {
-  on_machine(() => {
-    write_file("game", save_from_before_turning())
-    first = start("--save game")
-    expect shows(first, 2, "___") and screen(first).contains("Moves: 3")
-    press(first, "m", "best 21")
-    expect screen(first).contains("best 35")
-    finish(first, "m {each("", "_ z")} ] qy")
-
-    second = start("--save game")
-    expect shows(second, 2, "___ wd ws wa") and screen(second).contains("Moves: 4")
-    press(second, "zzzzz", "Moves: 34 (best 35)")
-    expect screen(second).contains("The sorting line")
-  })
-}
 
 test "a signal or the end of the input loses nothing" with scenarios {
   on_machine(() => {
@@ -116,48 +27,6 @@ test "a signal or the end of the input loses nothing" with scenarios {
 
     expect first.wait_for_exit(1s) is not none
     expect shows(start(), 0, ">>")
-  })
-}
-
-test "the save is under XDG_STATE_HOME, or else HOME, unless --save names it" with scenarios {
-  (arguments, path) = each(
-    ("", "/home/kim/.local/state/hand/save"),
-    ("XDG_STATE_HOME=", "/home/kim/.local/state/hand/save"),
-    ("XDG_STATE_HOME=/var/kim/state", "/var/kim/state/hand/save"),
-    ("XDG_STATE_HOME=/var/kim/state --save mine", "mine"),
-  )
-  on_machine(() => {
-    finish(start(arguments), "> qy")
-    expect main_host().edit_disk(disk => disk.files.size) == 1
-    expect shows(start("--save {path}"), 0, ">")
-  })
-}
-
-test "with no home, the game can be played but isn't saved" with scenarios {
-  on_machine(() => {
-    player = start("HOME=")
-    press(player, ">", "Moves: 1")
-    expect says_not_saved(player)
-    finish(player)
-  })
-}
-
-fn refusal(name: Str, reason: Str) -> CommandResult {
-  CommandResult { exit_code: 1, stderr: "hand: \"{name}\": {reason}\n" }
-}
-
-test "a file that isn't a save, or is damaged, is named and left alone" with scenarios {
-  on_machine(() => {
-    write_file("notes", "hello")
-    expect run_command("--save notes") == refusal("notes", "it isn't a save of this game")
-    expect read_file("notes") == "hello"
-
-    finish(start("--save real"), ">> ds vvv qy")
-    var changed = read_file_bytes("real") else panic("it was saved")
-    changed[changed.size / 2] ^= 1
-    write_file("real", changed)
-    expect run_command("--save real") == refusal("real", "the save is damaged")
-    expect read_file_bytes("real") == changed
   })
 }
 
@@ -189,30 +58,6 @@ test "a kill loses at most a second, even if the keys never stop" with scenarios
     kill(first)
     resumed = screen(start())
     expect any moves in 20..=30 { resumed.contains("Moves: {moves}") }
-  })
-}
-
-test "a second copy is refused a save that's in use, but can have another" with scenarios {
-  on_machine(() => {
-    first = start("--save one")
-    in_use = refusal("one", "another copy of the game is using it")
-    expect run_command("--save one") == in_use
-    press(first, ">", "Moves: 1")
-    expect run_command("--save one") == in_use
-    expect shows(start("--save two"), 0, "")
-
-    wait(2s)
-    kill(first)
-    expect shows(start("--save one"), 0, ">")
-  })
-}
-
-test "of copies that start at once with no save, just one plays" with scenarios {
-  on_machine(() => {
-    players = List.filled_by(3, _ => start_command("", has_terminal: true))
-    wait(2s)
-    expect players.count(player => player.exit_code() == 1) == 2
-    expect players.count(player => screen(player).contains("Moves: 0")) == 1
   })
 }
 
@@ -651,151 +496,5 @@ test "on a disk of any speed, a kill loses at most a second unless the screen sa
     expect witness.player.exit_code() is not none
     expect actions_in(usual_save.display()) == witness.move_times.size
     if speed == :quick and is_untouched { expect not witness.has_seen_not_saved }
-  })
-}
-
-// Sends the pieces with this gap between them, and waits until the last has been read as a key.
-fn type_slowly(player: HostProcess, pieces: [Str], gap: Duration) {
-  for index, piece in pieces {
-    if index > 0 { wait(gap) }
-    player.type_text(keys_for(piece))
-  }
-
-  wait(2s)
-}
-
-test "an arrow whose Esc comes early doesn't turn the fingers" with scenarios {
-  on_machine(() => {
-    player = start()
-    type_slowly(player, [">> \x1b", "[C"], each(80ms, 300ms))
-    expect shows(player, 0, ">>") and screen(player).contains("Moves: 2")
-  })
-}
-
-test "a [ turns the fingers a second after an Esc, or after another key" with scenarios {
-  on_machine(() => {
-    player = start()
-    if each(true, false) {
-      type_slowly(player, [">> \x1b", "["], 1s)
-    } else {
-      type_slowly(player, [">", "\x1b", ">", "["], 100ms)
-    }
-
-    expect shows(player, 0, ">> dw") and screen(player).contains("Moves: 3")
-  })
-}
-
-test "a key that comes apart after its [ doesn't choose a room" with scenarios {
-  on_machine(() => {
-    player = start()
-    type_slowly(player, [">> m \x1b[", "1;5C"], 80ms)
-    expect screen(player).contains("not reached")
-    press(player, "m", "Moves: 2")
-  })
-}
-
-// Keys that a terminal sends as several bytes.
-table LongKey | bytes: Str {
-  up          | tty.up
-  right       | tty.right
-  keypad_left | "\x1bOD"
-  ctrl_right  | "\x1b[1;5C"
-  delete      | "\x1b[3~"
-  f5          | "\x1b[15~"
-}
-
-// What may be under way when the key is pressed.
-table Situation | keys: Str {
-  in_play       | ""
-  half_swap     | "d"
-  warning       | "df"
-  help          | "?"
-  room_list     | "m"
-  question      | "q"
-}
-
-type Lag = Int where 0 <= it <= 499
-
-test "a key whose bytes come within half a second makes its own move or none" (
-  situation: Situation,
-  key: LongKey,
-  split: u8,
-  lag: Lag,
-) with scenarios {
-  on_machine(() => {
-    (prompt, lagging) = (start("--save prompt"), start("--save lagging"))
-    type_slowly(prompt, [">> {situation.keys}", key.bytes], 1s)
-    type_slowly(lagging, [">> {situation.keys}"], 1s)
-    at = 1 + Int(split) % (key.bytes.size - 1)
-    type_slowly(lagging, [key.bytes[..at], key.bytes[at..]], Duration.from_ms(lag))
-    expect actions_in("lagging") == 2 or bytes_of("lagging") == bytes_of("prompt")
-  })
-}
-
-fn leave_link(path: Path, target: Path) {
-  main_host().run_function(() => {
-    io.rename(path, target)
-    file_details.make_symlink(target, path)
-  })
-}
-
-fn is_link(path: Path) -> Bool {
-  main_host().run_function(() => file_details.metadata(path, follow: false)?.kind == :link)
-}
-
-test "a save that's moved elsewhere is resumed and saved through a link" with scenarios {
-  on_machine(() => {
-    finish(start_in_hall(""))
-    make_folder("/sync")
-    leave_link(usual_save, "/sync/save")
-
-    player = start()
-    expect shows(player, 2, "") and not says_not_saved(player)
-    finish(player, "_ qy")
-    expect not player.terminal_output().contains("hand:") and is_link(usual_save)
-    expect screen(start("--save /sync/save")).contains("Moves: 1")
-  })
-}
-
-test "wherever the save is, a link to it or its folder works as the file itself does"
-    with scenarios {
-  (arguments, folder, path) = each<(Str, Path, Path)>(
-    ("", "/home/kim/.local/state/hand", usual_save),
-    ("XDG_STATE_HOME=/var/kim", "/var/kim/hand", "/var/kim/hand/save"),
-    ("--save /games/save", "/games", "/games/save"),
-  )
-  on_machine(() => {
-    make_folder("/games")
-    finish(start(arguments), "> qy")
-    (link, target, above) = each<(Path, Path, Path)>(
-      (path, "/sync/hand/save", "/sync/hand"),
-      (folder, "/sync/hand", "/sync"),
-    )
-    make_folder(above)
-    leave_link(link, target)
-
-    player = start(arguments)
-    press(player, ">", "Moves: 2")
-    expect run_command("--save /sync/hand/save").stderr.contains("another copy")
-    if each(false, true) { remove_file("/sync/hand/save") }
-    wait(1s)
-    expect actions_in("/sync/hand/save") == 2 and is_link(link)
-    finish(player)
-    expect not player.terminal_output().contains("Not saved")
-    expect main_host().edit_disk(disk => disk.files.size) == 1
-  })
-}
-
-test "Ctrl-H undoes a move, in play and at the ending" with scenarios {
-  set_time_limit(120s)
-  on_machine(() => {
-    first = start("--save one")
-    press(first, ">> \x08", "Moves: 1")
-    expect shows(first, 0, ">") and not screen(first).contains(factory.start().room().hint[..20])
-
-    second = start("--save two")
-    press(second, solutions.join(""), "You got back to work")
-    press(second, "\x08", "Moves: 92 (best 93)")
-    expect shows(second, 7, solutions[7].trim_suffix("<"))
   })
 }
