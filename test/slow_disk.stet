@@ -1,5 +1,5 @@
 // Runs the built program under strace, which makes each of its syncs take a second. The simulated
-// disk of src/sittings.tests doesn't show what a real sync does when it's canceled.
+// disk of src/saving/slow_disk.tests doesn't show what a real sync does when it's canceled.
 import exec
 import io
 import net
