@@ -150,6 +150,15 @@ test "the hand shows each finger's color on that finger's side" {
   }
 }
 
+test "the ground shows through the hand's empty sockets" {
+  var frame = Frame.new((4, 2))
+  world = one_room(["@"], Hand { west: :stiff })
+  draw_square(edit frame, 0, 0, world, world.spot)
+  for row in frame.runs() {
+    expect row.all(run => run.style.background != :usual) and tui.row_width(row) == 4
+  }
+}
+
 test "the colors tell the fingers, the palm and the circuits apart" {
   expect Set.of(Kind.all.map(kind => color_of(kind)) + [palm_color, floor_color]).size == 5
 

@@ -1,4 +1,3 @@
-// A Session runs the view with no terminal.
 import random
 import extra/tui { Frame }
 import /test/tty { down, escape, left, right, up }
@@ -9,74 +8,16 @@ import ./hand { Hand, Kind }
 import ./helpers { crowded_factory, one_room, whole_hand }
 import ./room { Room }
 import ./walkthrough { arriving_in, keys_for, solutions }
-
-fn render(edit session: ui.Session, edit app: App, is_saved: Bool = true) -> Frame {
-  session.render((edit provider) => with ui.View = edit provider { show(edit app, is_saved) })
-}
-
-// Returns the text on the screen after these keys are typed.
-fn screen_after(world: World, keys: [Str]) -> Text {
-  var app = App.new(world), session = ui.Session.new((80, 24))
-  for key in keys {
-    session.send_keys(key)
-    _ = render(edit session, edit app)
-  }
-
-  render(edit session, edit app).text()
-}
-
-// A game in a window, for tests that look at it between keys.
-type Window { app: App, session: ui.Session, frame: Frame, is_saved: Bool = true }
-
-fn Window.new(take world: World) -> Window {
-  var app = App.new(world), session = ui.Session.new((80, 24))
-  frame = render(edit session, edit app)
-  Window { app, session, frame }
-}
-
-fn Window.press(edit self, keys: Str) {
-  @session.send_keys(keys, uses_alt: false)
-  @frame = render(edit @session, edit @app, @is_saved)
-}
-
-fn Window.resize(edit self, size: (Int, Int)) {
-  @session.resize(size)
-  @frame = render(edit @session, edit @app, @is_saved)
-}
-
-fn Window.text(self) -> Text { on_one_line(@frame.text()) }
-
-fn Window.hand_square(self) -> (Int, Int) { (@app.game.world.spot.x, @app.game.world.spot.y) }
-
-fn Window.sweeper_squares(self) -> List<(Int, Int)> {
-  @app.game.world.sweepers.map(sweeper => (sweeper.spot.x, sweeper.spot.y))
-}
-
-// This direction's line in the hand's panel, and its style.
-fn Window.move_line(self, direction: Direction) -> (Text, Style) {
-  cells = Cells(@frame)
-  (column, row) = (board.width + 4, 10 + Int(direction))
-  (cells.text(column, row, 23).trim(), cells.style(column + 2, row))
-}
-
-// What's written between the board and the count of moves.
-fn Window.message(self) -> Text { on_one_line(@frame.text().lines()[top_height..21].join(" ")) }
-
-fn Window.count(self) -> Text { on_one_line(@frame.text().lines()[21]) }
-
-// Types a part of the walkthrough, in its own symbols.
-fn Window.follow(edit self, solution: Str) { @press(keys_for(solution)) }
-
-fn corridor() -> World { one_room(["M@m:X"], Hand { east: :stiff }) }
+import ./window { Window, corridor, key_choices }
 
 test "the first screen shows the room, the story and the moves" {
-  screen = screen_after(factory.start(), [])
+  screen = Window(factory.start()).screen()
   expect screen.contains(each("The scrap bin", "You wake", "mag", "→ crawl", "↑ no finger"))
 }
 
 test "a blocked move says why" {
-  expect screen_after(corridor(), [up]).contains("no finger in the north socket")
-  expect screen_after(corridor(), ["d", down]).contains("no finger in the south socket")
+  expect Window(corridor()).after([up]).screen().contains("no finger in the north socket")
+  expect Window(corridor()).after(["d", down]).screen().contains("no finger in the south socket")
 }
 
 test "each reason for a blocked move has its own explanation" {
@@ -87,8 +28,13 @@ test "each reason for a blocked move has its own explanation" {
     ("@A", "That door is shut."),
     ("@#", "Something is in the way."),
   )
-  expect screen_after(one_room([plan], Hand { east: :stiff }), [right]).contains(explanation)
-  expect screen_after(one_room(["@OM"], Hand { east: :springy }), [right])
+  expect Window(one_room([plan], Hand { east: :stiff }))
+    .after([right])
+    .screen()
+    .contains(explanation)
+  expect Window(one_room(["@OM"], Hand { east: :springy }))
+    .after([right])
+    .screen()
     .contains("no clear ground")
 }
 
@@ -153,7 +99,7 @@ fn expect_true_offers(world: World) {
     expect style == if is_offer or name == "pull the lever" { strong } else { muted }
   }
 
-  expect before.frame.text().contains("╭╮") != has_offer
+  expect before.screen().contains("╭╮") != has_offer
 
   var waited = Window(world)
   waited.press(" ")
@@ -182,9 +128,9 @@ test "among any machines, a move that's offered takes the hand to another square
 }
 
 test "a refused swap says why" {
-  expect screen_after(corridor(), ["ws"]).contains("would change nothing")
+  expect Window(corridor()).after(["ws"]).screen().contains("would change nothing")
   doorway = one_room(["@aA."], Hand { east: :stiff, thumb: :springy })
-  expect screen_after(doorway, [right, right, "ef"]).contains("would crush that finger")
+  expect Window(doorway).after([right, right, "ef"]).screen().contains("would crush that finger")
 }
 
 // The part of the screen at this column and row is the same as this drawing.
@@ -198,45 +144,47 @@ fn shows(screen: Cells, column: Int, row: Int, drawing: Frame) -> Bool {
 test "after each key of the walkthrough, the board and the panel show the world as it is now" {
   set_time_limit(120s)
   room = each(0..solutions.size)
-  var app = App.new(arriving_in(room)), session = ui.Session.new((80, 24))
-  _ = render(edit session, edit app)
+  var window = Window(arriving_in(room))
   for symbol in solutions[room].replace(" ", "").chars {
-    session.send_keys(keys_for("{symbol}"))
-    screen = Cells(render(edit session, edit app))
-    world = app.game.world
+    window.follow("{symbol}")
+    screen = Cells(window.frame)
+    world = window.app.game.world
     if world.is_home { break }
 
     var room_drawing = Frame.new((board.width, board.height))
     var hand_drawing = Frame.new((24, board.height))
     board.draw(edit room_drawing, world)
-    hand_panel.draw(edit hand_drawing, world, app.picked)
+    hand_panel.draw(edit hand_drawing, world, window.app.picked)
     expect shows(screen, 1, 1, room_drawing) and shows(screen, board.width + 3, 1, hand_drawing)
     expect screen.text(0, 0, board.width).contains("{world.spot.room + 1}/8  {world.room().name}")
   }
 
-  expect app.game.world == arriving_in(room + 1)
+  expect window.app.game.world == arriving_in(room + 1)
 }
 
 test "two keys make a swap, and the moves follow it" {
-  expect screen_after(corridor(), [right]).contains("A magnetic finger lies here.")
-  expect screen_after(corridor(), [right, "f"]).contains("Swap the floor (magnetic finger) with")
-  expect screen_after(corridor(), [right, "f", "a"]).contains("← crawl")
+  expect Window(corridor()).after([right]).screen().contains("A magnetic finger lies here.")
+  expect Window(corridor())
+    .after([right, "f"])
+    .screen()
+    .contains("Swap the floor (magnetic finger) with")
+  expect Window(corridor()).after([right, "f", "a"]).screen().contains("← crawl")
 }
 
 test "Esc or the same key lets go of a slot" {
-  expect screen_after(corridor(), ["d", each(escape, "d")]) == screen_after(corridor(), [])
+  expect Window(corridor()).after(["d", each(escape, "d")]).screen() == Window(corridor()).screen()
 }
 
 test "a swap is refused on grating" {
-  expect screen_after(corridor(), [right, right, "d"]).contains("hold on")
+  expect Window(corridor()).after([right, right, "d"]).screen().contains("hold on")
 }
 
 test "the warning takes a yes or a no, and no other key" {
-  warning = screen_after(corridor(), ["da"])
+  warning = Window(corridor()).after(["da"]).screen()
   expect warning.contains("unable to move")
-  expect screen_after(corridor(), ["da", each(right, "w", "\r")]) == warning
-  expect screen_after(corridor(), ["da", each("n", escape)]) == screen_after(corridor(), [])
-  expect screen_after(corridor(), ["day"]).contains("← needs a magnet")
+  expect Window(corridor()).after(["da", each(right, "w", "\r")]).screen() == warning
+  expect Window(corridor()).after(["da", each("n", escape)]).screen() == Window(corridor()).screen()
+  expect Window(corridor()).after(["day"]).screen().contains("← needs a magnet")
 }
 
 test "the warning doesn't look ahead to a wait that would clear the way" {
@@ -251,20 +199,22 @@ test "the warning doesn't look ahead to a wait that would clear the way" {
 }
 
 test "an exit says how many fingers are missing" {
-  expect screen_after(corridor(), [right, right, right]).contains("takes 5 fingers, and you have 1")
+  expect Window(corridor())
+    .after([right, right, right])
+    .screen()
+    .contains("takes 5 fingers, and you have 1")
 }
 
 test "a screen of any size can be drawn" (columns: u8, rows: u8) {
-  var app = App.new(factory.start()), session = ui.Session.new((Int(columns), Int(rows)))
-  screen = render(edit session, edit app).text()
+  screen = Window(factory.start(), (Int(columns), Int(rows))).screen()
   expect screen.contains("The scrap bin") == (columns >= 80 and rows >= 24)
 }
 
 test "z or Backspace undoes a move, and r restarts the room" {
-  start = screen_after(corridor(), [])
-  expect screen_after(corridor(), [right, each("z", "\x7f")]) == start
-  expect screen_after(corridor(), [right, "fa", right, "r"]) == start
-  expect screen_after(corridor(), ["z"]).contains("nothing to undo")
+  start = Window(corridor()).screen()
+  expect Window(corridor()).after([right, each("z", "\x7f")]).screen() == start
+  expect Window(corridor()).after([right, "fa", right, "r"]).screen() == start
+  expect Window(corridor()).after(["z"]).screen().contains("nothing to undo")
 }
 
 test "the machines move at a step or a wait, and at no other key" {
@@ -290,37 +240,38 @@ test "the machines move at a step or a wait, and at no other key" {
     (escape, 0),
     ("x\r", 0),
   )
-  var app = App.new(World.new([room], Hand { east: :stiff, thumb: :springy }))
-  var session = ui.Session.new((80, 24))
-  session.send_keys(keys)
-  _ = render(edit session, edit app)
-  expect app.game.world.sweepers[0].spot.x == sweeper_x
+  var window = Window(World.new([room], Hand { east: :stiff, thumb: :springy }))
+  window.press(keys)
+  expect window.app.game.world.sweepers[0].spot.x == sweeper_x
 }
 
 test "the hand is told what it's standing on, and isn't called stuck while it can move" {
   (symbol, name) = each(("m", "magnetic"), ("s", "springy"), ("t", "stiff"))
   world = one_room(["@{symbol}::"], Hand { east: :stiff })
-  expect screen_after(world, [right]).contains("A {name} finger lies here.")
-  expect not screen_after(world, [right, right]).contains("No finger can move you")
-  expect screen_after(world, [right, right, right]).contains("No finger can move you")
+  expect Window(world).after([right]).screen().contains("A {name} finger lies here.")
+  expect not Window(world).after([right, right]).screen().contains("No finger can move you")
+  expect Window(world).after([right, right, right]).screen().contains("No finger can move you")
 }
 
 test "a hand that's riding or stuck is told what to press" {
   world = one_room(["@>>:"], Hand { east: :stiff })
-  expect screen_after(world, [right]).contains("Press Space to ride")
-  expect screen_after(world, [right, " "]).contains("No finger can move you from here. Space waits")
+  expect Window(world).after([right]).screen().contains("Press Space to ride")
+  expect Window(world)
+    .after([right, " "])
+    .screen()
+    .contains("No finger can move you from here. Space waits")
 }
 
 test "each room's story and hint fit on the screen" {
   world = arriving_in(each(0..factory.start().rooms.size))
-  expect on_one_line(screen_after(world, [])).contains(world.room().story)
-  expect on_one_line(screen_after(world, ["h"])).contains(world.room().hint)
+  expect Window(world).text().contains(world.room().story)
+  expect Window(world).after(["h"]).text().contains(world.room().hint)
 }
 
 test "a hand that has found its fifth finger isn't told that it has four" {
   var world = arriving_in(7)
   walkthrough.play(edit world, solutions[7].cut_text(" ^^>>>>>vv<<").0)
-  screen = on_one_line(screen_after(world, []))
+  screen = Window(world).text()
   expect screen.contains("Fingers: 5 (need 5)")
   expect not screen.contains("you have four")
 }
@@ -346,40 +297,35 @@ test "a message that counts the hand's fingers is right, at an exit and all alon
   }
 }
 
-fn on_one_line(screen: Str) -> Text { screen.words().list().join(" ") }
-
 test "the help shows every caption, and holds the game until it's closed" {
-  help = screen_after(corridor(), ["?"])
+  help = Window(corridor()).after(["?"]).screen()
   for entry in legend.entries {
     expect help.contains(entry.name) and help.contains(entry.caption)
   }
 
-  expect screen_after(corridor(), ["?", right, each("?", escape)]) == screen_after(corridor(), [])
+  expect Window(corridor()).after(["?", right, each("?", escape)]).screen()
+    == Window(corridor()).screen()
 }
 
 test "q asks before it quits" {
   (keys, has_quit) = each(("q", false), ("qq", false), ("qny", false), ("qy", true))
-  var app = App.new(corridor()), session = ui.Session.new((80, 24))
-  session.send_keys(keys)
-  _ = render(edit session, edit app)
-  expect session.has_quit() == has_quit
+  expect Window(corridor()).after([keys]).session.has_quit() == has_quit
 }
 
 test "n or Esc goes back to the game from the question about quitting" {
-  expect screen_after(corridor(), ["q", each("n", escape)]) == screen_after(corridor(), [])
+  expect Window(corridor()).after(["q", each("n", escape)]).screen() == Window(corridor()).screen()
 }
 
 test "a window that's too small pauses the game, and only takes q" {
-  var app = App.new(corridor()), session = ui.Session.new(each((79, 24), (80, 23)))
-  session.send_keys("{right} day")
-  expect render(edit session, edit app).text().contains("Enlarge the window")
-  expect app.game.world == corridor() and not session.has_quit()
+  var window = Window(corridor(), each((79, 24), (80, 23)))
+  window.press("{right} day")
+  expect window.screen().contains("Enlarge the window")
+  expect window.app.game.world == corridor() and not window.session.has_quit()
 
-  session.send_keys("q")
-  expect render(edit session, edit app).text().contains(question) and not session.has_quit()
-  session.send_keys("y")
-  _ = render(edit session, edit app)
-  expect session.has_quit()
+  window.press("q")
+  expect window.screen().contains(question) and not window.session.has_quit()
+  window.press("y")
+  expect window.session.has_quit()
 }
 
 const request = "The game needs 80 by 24 characters. Enlarge the window, or press q to quit."
@@ -419,29 +365,6 @@ test "a small window takes no yes to a swap, and its question drops the swap" {
 }
 
 fn Window.is_asking(self) -> Bool { @text() == question or @text().contains("Quit?") }
-
-// A pair of keys is one choice, so that warnings come up often.
-const key_choices: List<Text> = [
-  "q",
-  "q",
-  "y",
-  "y",
-  "n",
-  escape,
-  "de",
-  "de",
-  "d",
-  "]",
-  "[",
-  "?",
-  "m",
-  "h",
-  "z",
-  "r",
-  " ",
-  right,
-  left,
-]
 
 test "whatever is typed in any window, only a y to the question quits, and it swaps nothing" (
   seed: u64,
@@ -536,13 +459,13 @@ test "if saving recovers, the ending's question says so, and still waits for an 
 
 test "the ending counts the moves, and takes no more" {
   world = one_room([".@.X"], whole_hand)
-  won = screen_after(world, [right, "z", "wf", "wf", right, right])
+  won = Window(world).after([right, "z", "wf", "wf", right, right]).screen()
   expect won.contains("back to work in 4 moves.")
-  expect screen_after(world, ["wf", "wf", right, right, each("r", "wf", " ", up)]) == won
+  expect Window(world).after(["wf", "wf", right, right, each("r", "wf", " ", up)]).screen() == won
 }
 
 test "the ending shows the fingers that came home" {
-  won = screen_after(one_room(["@X"], whole_hand), [right])
+  won = Window(one_room(["@X"], whole_hand)).after([right]).screen()
   expect won.contains("WWW ║█║ ║█║ ▐█▌")
 }
 
@@ -550,24 +473,13 @@ test "whatever is typed, the warning shows just when a swap is held back" (
   room: u8,
   choices: List<u8>,
 ) {
-  world = arriving_in(room % 8)
-  var app = App.new(world), session = ui.Session.new((80, 24))
-  _ = render(edit session, edit app)
+  var window = Window(arriving_in(room % 8))
   for choice in choices {
-    events = session.active_events()
-    session.send_event(events[choice % events.size])
-    screen = render(edit session, edit app).text()
-    if session.has_quit() { return }
-    expect screen.contains("unable to move") == (app.game.risky_swap is not none)
-  }
-}
-
-test "the ground shows through the hand's empty sockets" {
-  var frame = Frame.new((4, 2))
-  world = one_room(["@"], Hand { west: :stiff })
-  board.draw_square(edit frame, 0, 0, world, world.spot)
-  for row in frame.runs() {
-    expect row.all(run => run.style.background != :usual) and tui.row_width(row) == 4
+    events = window.session.active_events()
+    window.session.send_event(events[choice % events.size])
+    window.redraw()
+    if window.session.has_quit() { return }
+    expect window.screen().contains("unable to move") == (window.app.game.risky_swap is not none)
   }
 }
 
@@ -604,18 +516,6 @@ test "the ending adds up the bests, which leave out what came before a restart" 
   expect window.text().contains("You got back to work in 340 moves.")
   expect window.text().contains("Your best rooms add up to 338 moves.")
   expect window.text().contains("q quit")
-}
-
-fn Window.hand(self) -> Hand { @app.game.world.fingers.hand() }
-
-fn Window.lying_at(self, x: Int, y: Int) -> Kind? {
-  @app.game.world.fingers.at(:ground(Spot { room: @app.game.world.spot.room, x, y }))
-}
-
-// What the box of rooms says, on one line.
-fn Window.room_list(self) -> Text {
-  cells = Cells(@frame)
-  on_one_line(List.filled_by(8, row => cells.text(16, 7 + row, 48)).join(" "))
 }
 
 test "the list shows the rooms, a digit goes back to one, and z takes that back" {
@@ -693,10 +593,11 @@ test "the list takes no other key, and Esc or m closes it, in play and at the en
 }
 
 test "m drops a half-chosen swap, and does nothing while another dialog is open" {
-  expect screen_after(corridor(), ["dmm"]) == screen_after(corridor(), [])
+  expect Window(corridor()).after(["dmm"]).screen() == Window(corridor()).screen()
   dialog = each("?", "q", "da")
-  expect screen_after(corridor(), [dialog, "m"]) == screen_after(corridor(), [dialog])
-  expect screen_after(corridor(), []).contains("m rooms")
+  expect Window(corridor()).after([dialog, "m"]).screen()
+    == Window(corridor()).after([dialog]).screen()
+  expect Window(corridor()).screen().contains("m rooms")
 }
 
 test "a choice leaves something to undo just when it changes the factory or a count" {
@@ -798,10 +699,10 @@ test "[ and ] do nothing in a dialog, in a small window or at the ending" {
 }
 
 test "the play screen lists [ and ], and the help explains them and still fits" {
-  screen = screen_after(corridor(), [])
+  screen = Window(corridor()).screen()
   expect screen.contains("w a s d e f  pick two to swap   [ ] turn fingers")
 
-  help = screen_after(corridor(), ["?"])
+  help = Window(corridor()).after(["?"]).screen()
   expect help.contains("] moves every side finger one place clockwise, [ the other way")
   for line in words.rules.lines() { expect help.contains(line) }
   expect help.contains("How a hand gets about") and help.contains("close")
@@ -821,7 +722,7 @@ test "while saving fails, each screen says so, and hides nothing else" {
   window.resize(size)
   saved = window.text()
   window.is_saved = false
-  window.resize(size)
+  window.redraw()
   expect not saved.contains("Not saved") and window.text() == "{saved} Not saved"
 }
 
