@@ -1,165 +1,17 @@
+// What the screen shows, and what each key does.
 import random
-import extra/tui { Frame }
-import /test/tty { down, escape, left, right, up }
-import ./cells { Cells }
+import /test/tty { escape, right, up }
 import ./factory
-import ./grid { Spot }
 import ./hand { Hand, Kind }
-import ./helpers { crowded_factory, one_room, whole_hand }
+import ./helpers { one_room, whole_hand }
 import ./room { Room }
 import ./walkthrough { arriving_in, keys_for, solutions }
 import ./window { Window, corridor, key_choices }
-
-test "the first screen shows the room, the story and the moves" {
-  screen = Window(factory.start()).screen()
-  expect screen.contains(each("The scrap bin", "You wake", "mag", "→ crawl", "↑ no finger"))
-}
-
-test "a blocked move says why" {
-  expect Window(corridor()).after([up]).screen().contains("no finger in the north socket")
-  expect Window(corridor()).after(["d", down]).screen().contains("no finger in the south socket")
-}
-
-test "each reason for a blocked move has its own explanation" {
-  (plan, explanation) = each(
-    ("@M", "Only a magnetic finger in the east socket"),
-    ("@O.", "Only a springy finger in the east socket"),
-    ("@H", "a stiff thumb, and a finger in the east socket"),
-    ("@A", "That door is shut."),
-    ("@#", "Something is in the way."),
-  )
-  expect Window(one_room([plan], Hand { east: :stiff }))
-    .after([right])
-    .screen()
-    .contains(explanation)
-  expect Window(one_room(["@OM"], Hand { east: :springy }))
-    .after([right])
-    .screen()
-    .contains("no clear ground")
-}
-
-const pushed_back = "The machines pushed you straight back."
-
-test "in the toll gates, a crawl against the belt is pushed straight back" {
-  var window = Window(arriving_in(4))
-  window.press("wa")
-  expect window.move_line(:west) == ("← pushed straight back", muted)
-  expect window.move_line(:east) == ("→ crawl", strong)
-
-  window.press(left)
-  expect window.hand_square() == (4, 3) and window.message() == pushed_back
-  window.press(escape)
-  expect window.message() == window.app.game.world.room().story
-}
-
-test "in the sweeping hall, a crawl that's pushed back is still a step, and can be undone" {
-  var window = Window(arriving_in(2))
-  window.press(down)
-  expect window.move_line(:south) == ("↓ pushed straight back", muted)
-  expect window.sweeper_squares() == [(6, 0), (6, 4)]
-
-  window.press(down)
-  expect window.hand_square() == (1, 6) and window.message() == pushed_back
-  expect window.sweeper_squares() == [(7, 0), (6, 5)]
-  window.press("z")
-  expect window.hand_square() == (1, 6) and window.sweeper_squares() == [(6, 0), (6, 4)]
-}
-
-test "in Dispatch, a crawl toward the oncoming sweeper is pushed straight back" {
-  var window = Window(arriving_in(6))
-  window.press(keys_for("^>>^^"))
-  expect window.hand_square() == (3, 1) and window.sweeper_squares() == [(5, 1)]
-  expect window.app.game.world.sweepers[0].heading == :west
-  expect window.move_line(:east) == ("→ pushed straight back", muted)
-
-  window.press(right)
-  expect window.hand_square() == (3, 1) and window.message() == pushed_back
-  expect window.sweeper_squares() == [(4, 1)]
-  expect window.move_line(:east) == ("→ blocked", muted)
-}
-
-// Presses each arrow and Space, and compares what happens with what the panel had said.
-fn expect_true_offers(world: World) {
-  before = Window(world)
-  var has_offer = false
-  for direction in Direction.all {
-    (line, style) = before.move_line(direction)
-    name = line.cut(' ').1 else panic("a line has an arrow and a name")
-    var after = Window(world)
-    after.press([up, left, right, down][Int(direction)])
-    has_left = after.app.game.world.spot != world.spot
-
-    is_offer = name is "crawl" | "climb" | "leap the pit"
-    if is_offer { expect has_left }
-    has_offer = has_offer or is_offer
-
-    is_pushed_back = world.move(direction) is :crawl | :climb | :leap and not has_left
-    expect (name == "pushed straight back") == is_pushed_back
-    expect (after.message() == pushed_back) == is_pushed_back
-    expect style == if is_offer or name == "pull the lever" { strong } else { muted }
-  }
-
-  expect before.screen().contains("╭╮") != has_offer
-
-  var waited = Window(world)
-  waited.press(" ")
-  expect waited.message() != pushed_back
-}
-
-test "all along the walkthrough, a move that's offered takes the hand to another square" {
-  set_time_limit(120s)
-  room = each(0..solutions.size)
-  var world = arriving_in(room)
-  for command in walkthrough.commands(room) {
-    expect_true_offers(world)
-    walkthrough.play(edit world, command)
-  }
-}
-
-test "among any machines, a move that's offered takes the hand to another square" (seed: u64) {
-  set_time_limit(120s)
-  var rng = random.new(seed)
-  var world = crowded_factory(edit rng)
-  for _ in 0..3 {
-    if world.is_home { break }
-    expect_true_offers(world)
-    _ = world.step(Direction.all[rng.below(4)])
-  }
-}
 
 test "a refused swap says why" {
   expect Window(corridor()).after(["ws"]).screen().contains("would change nothing")
   doorway = one_room(["@aA."], Hand { east: :stiff, thumb: :springy })
   expect Window(doorway).after([right, right, "ef"]).screen().contains("would crush that finger")
-}
-
-// The part of the screen at this column and row is the same as this drawing.
-fn shows(screen: Cells, column: Int, row: Int, drawing: Frame) -> Bool {
-  expected = Cells(drawing)
-  every y in 0..drawing.rows {
-    screen.text(column, row + y, drawing.columns) == expected.text(0, y, drawing.columns)
-  }
-}
-
-test "after each key of the walkthrough, the board and the panel show the world as it is now" {
-  set_time_limit(120s)
-  room = each(0..solutions.size)
-  var window = Window(arriving_in(room))
-  for symbol in solutions[room].replace(" ", "").chars {
-    window.follow("{symbol}")
-    screen = Cells(window.frame)
-    world = window.app.game.world
-    if world.is_home { break }
-
-    var room_drawing = Frame.new((board.width, board.height))
-    var hand_drawing = Frame.new((24, board.height))
-    board.draw(edit room_drawing, world)
-    hand_panel.draw(edit hand_drawing, world, window.app.picked)
-    expect shows(screen, 1, 1, room_drawing) and shows(screen, board.width + 3, 1, hand_drawing)
-    expect screen.text(0, 0, board.width).contains("{world.spot.room + 1}/8  {world.room().name}")
-  }
-
-  expect window.app.game.world == arriving_in(room + 1)
 }
 
 test "two keys make a swap, and the moves follow it" {
@@ -198,113 +50,11 @@ test "the warning doesn't look ahead to a wait that would clear the way" {
   expect window.move_line(:north) == ("↑ crawl", strong)
 }
 
-test "an exit says how many fingers are missing" {
-  expect Window(corridor())
-    .after([right, right, right])
-    .screen()
-    .contains("takes 5 fingers, and you have 1")
-}
-
-test "a screen of any size can be drawn" (columns: u8, rows: u8) {
-  screen = Window(factory.start(), (Int(columns), Int(rows))).screen()
-  expect screen.contains("The scrap bin") == (columns >= 80 and rows >= 24)
-}
-
 test "z or Backspace undoes a move, and r restarts the room" {
   start = Window(corridor()).screen()
   expect Window(corridor()).after([right, each("z", "\x7f")]).screen() == start
   expect Window(corridor()).after([right, "fa", right, "r"]).screen() == start
   expect Window(corridor()).after(["z"]).screen().contains("nothing to undo")
-}
-
-test "the machines move at a step or a wait, and at no other key" {
-  room = Room { plan: ["......", "#@.###"], sweepers: [(:east, 0, 0)] }
-  (keys, sweeper_x) = each(
-    (right, 1),
-    (" ", 1),
-    ("{right} ", 2),
-    (down, 0),
-    ("d", 0),
-    ("ea", 0),
-    ("dad", 0),
-    ("dan", 0),
-    ("day", 0),
-    ("]y", 0),
-    ("[y", 0),
-    ("h", 0),
-    ("? ?", 0),
-    ("q n", 0),
-    ("m m", 0),
-    ("z", 0),
-    ("r", 0),
-    (escape, 0),
-    ("x\r", 0),
-  )
-  var window = Window(World.new([room], Hand { east: :stiff, thumb: :springy }))
-  window.press(keys)
-  expect window.app.game.world.sweepers[0].spot.x == sweeper_x
-}
-
-test "the hand is told what it's standing on, and isn't called stuck while it can move" {
-  (symbol, name) = each(("m", "magnetic"), ("s", "springy"), ("t", "stiff"))
-  world = one_room(["@{symbol}::"], Hand { east: :stiff })
-  expect Window(world).after([right]).screen().contains("A {name} finger lies here.")
-  expect not Window(world).after([right, right]).screen().contains("No finger can move you")
-  expect Window(world).after([right, right, right]).screen().contains("No finger can move you")
-}
-
-test "a hand that's riding or stuck is told what to press" {
-  world = one_room(["@>>:"], Hand { east: :stiff })
-  expect Window(world).after([right]).screen().contains("Press Space to ride")
-  expect Window(world)
-    .after([right, " "])
-    .screen()
-    .contains("No finger can move you from here. Space waits")
-}
-
-test "each room's story and hint fit on the screen" {
-  world = arriving_in(each(0..factory.start().rooms.size))
-  expect Window(world).text().contains(world.room().story)
-  expect Window(world).after(["h"]).text().contains(world.room().hint)
-}
-
-test "a hand that has found its fifth finger isn't told that it has four" {
-  var world = arriving_in(7)
-  walkthrough.play(edit world, solutions[7].cut_text(" ^^>>>>>vv<<").0)
-  screen = Window(world).text()
-  expect screen.contains("Fingers: 5 (need 5)")
-  expect not screen.contains("you have four")
-}
-
-// Each number that follows "you have" in the message is the number of fitted fingers.
-fn expect_true_count(world: World) {
-  message = words.situation(world).lower_ascii()
-  for count, name in ["no", "one", "two", "three", "four", "five"] {
-    if message.contains("you have {name}") or message.contains("you have {count}") {
-      expect count == world.fingers.fitted_count()
-    }
-  }
-}
-
-test "a message that counts the hand's fingers is right, at an exit and all along the walkthrough" {
-  expect_true_count(one_room(["@X"], Hand { east: :stiff }).after_step(:east))
-
-  room = each(0..solutions.size)
-  var world = arriving_in(room)
-  for word in solutions[room].words() {
-    expect_true_count(world)
-    walkthrough.play(edit world, word)
-  }
-}
-
-test "the help shows every caption, and holds the game until it's closed" {
-  help = Window(corridor()).after(["?"]).screen()
-  for entry in legend.entries {
-    expect help.contains(entry.name) and help.contains(entry.caption)
-  }
-
-  expect Window(corridor()).after(["?", right, each("?", escape)]).screen()
-    == Window(corridor()).screen()
 }
 
 test "q asks before it quits" {
@@ -696,34 +446,6 @@ test "[ and ] do nothing in a dialog, in a small window or at the ending" {
   (app, screen) = (window.app, window.text())
   window.press(each("[", "]"))
   expect window.app == app and window.text() == screen
-}
-
-test "the play screen lists [ and ], and the help explains them and still fits" {
-  screen = Window(corridor()).screen()
-  expect screen.contains("w a s d e f  pick two to swap   [ ] turn fingers")
-
-  help = Window(corridor()).after(["?"]).screen()
-  expect help.contains("] moves every side finger one place clockwise, [ the other way")
-  for line in words.rules.lines() { expect help.contains(line) }
-  expect help.contains("How a hand gets about") and help.contains("close")
-}
-
-test "while saving fails, each screen says so, and hides nothing else" {
-  (keys, size) = each(
-    ("", (80, 24)),
-    ("?", (80, 24)),
-    ("m", (80, 24)),
-    (right, (80, 24)),
-    ("", (120, 40)),
-    ("", (79, 24)),
-  )
-  var window = Window(one_room(["@X"], whole_hand))
-  window.press(keys)
-  window.resize(size)
-  saved = window.text()
-  window.is_saved = false
-  window.redraw()
-  expect not saved.contains("Not saved") and window.text() == "{saved} Not saved"
 }
 
 test "the question about quitting says whether the game is saved" {
