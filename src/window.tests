@@ -62,6 +62,10 @@ pub fn Window.message(self) -> Text {
 
 pub fn Window.count(self) -> Text { on_one_line(@screen().lines()[21]) }
 
+// The styles of a move that's offered, and of one that isn't.
+pub const strong = Style { bold: true }
+pub const muted = Style { dim: true }
+
 // This direction's line in the hand's panel, and its style.
 pub fn Window.move_line(self, direction: Direction) -> (Text, Style) {
   cells = Cells(@frame)

@@ -1,20 +1,15 @@
 // The moves that the panel offers, what's said of one that fails, and when the machines move.
 import random
-import extra/tui { Style }
 import /test/tty { down, escape, left, right, up }
 import /src/grid { Direction }
 import /src/hand { Hand }
 import /src/helpers { crowded_factory, one_room }
 import /src/room { Room }
 import /src/walkthrough { arriving_in, keys_for, solutions }
-import /src/window { Window, corridor }
+import /src/window { Window, corridor, muted, strong }
 import /src/world { World }
 
 const pushed_back = "The machines pushed you straight back."
-
-// The styles of a move that's offered, and of one that isn't.
-const strong = Style { bold: true }
-const muted = Style { dim: true }
 
 test "a blocked move says why" {
   expect Window(corridor()).after([up]).screen().contains("no finger in the north socket")
