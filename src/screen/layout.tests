@@ -50,6 +50,11 @@ test "after each key of the walkthrough, the board and the panel show the world 
   expect window.app.game.world == arriving_in(room + 1)
 }
 
+test "the ending shows the fingers that came home" {
+  won = Window(one_room(["@X"], whole_hand)).after([right]).screen()
+  expect won.contains("WWW ║█║ ║█║ ▐█▌")
+}
+
 test "the help shows every caption, and holds the game until it's closed" {
   help = Window(corridor()).after(["?"]).screen()
   for entry in legend.entries {

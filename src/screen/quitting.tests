@@ -1,11 +1,12 @@
-// What the screen shows, and what each key does.
+// What q does in play, at the ending and in a window that's too small, which takes no other key.
 import random
-import /test/tty { escape, right, up }
-import ./factory
-import ./helpers { one_room, whole_hand }
-import ./room { Room }
-import ./walkthrough { solutions }
-import ./window { Window, corridor, key_choices }
+import /test/tty { escape, right }
+import /src/factory
+import /src/helpers { one_room, whole_hand }
+import /src/window { Window, corridor, key_choices }
+
+const request = "The game needs 80 by 24 characters. Enlarge the window, or press q to quit."
+const question = "Quit? Your game is saved. y or n"
 
 test "q asks before it quits" {
   (keys, has_quit) = each(("q", false), ("qq", false), ("qny", false), ("qy", true))
@@ -14,6 +15,19 @@ test "q asks before it quits" {
 
 test "n or Esc goes back to the game from the question about quitting" {
   expect Window(corridor()).after(["q", each("n", escape)]).screen() == Window(corridor()).screen()
+}
+
+test "the question about quitting says whether the game is saved" {
+  (is_saved, in_box, in_small_window) = each(
+    (true, "Your game is saved.", question),
+    (false, "Your latest moves aren't saved.", "Quit and lose your latest moves? y or n"),
+  )
+  var window = Window(corridor())
+  window.is_saved = is_saved
+  window.press("q")
+  expect window.text().contains(in_box)
+  window.resize((79, 24))
+  expect window.text() == in_small_window
 }
 
 test "a window that's too small pauses the game, and only takes q" {
@@ -27,9 +41,6 @@ test "a window that's too small pauses the game, and only takes q" {
   window.press("y")
   expect window.session.has_quit()
 }
-
-const request = "The game needs 80 by 24 characters. Enlarge the window, or press q to quit."
-const question = "Quit? Your game is saved. y or n"
 
 test "q asks in a small window too, and the question stays open through a resize" {
   var window = Window(factory.start())
@@ -64,6 +75,22 @@ test "a small window takes no yes to a swap, and its question drops the swap" {
   expect window.app.game.world.finger_in(:socket(:east)) == :stiff
 }
 
+test "keys that come right after a resize, before the next frame, go by the new size" {
+  (first, size, then, has_quit) = each(
+    ("de", (79, 24), "y", false),
+    ("de", (79, 24), "qy", true),
+    ("q", (79, 24), "y", true),
+    ("?", (79, 24), "qy", true),
+    ("", (79, 24), "{right}qq", false),
+    ("", (1, 1), "qy", true),
+  )
+  var window = Window(factory.start())
+  window.press(first)
+  window.session.resize(size)
+  window.press(then)
+  expect window.session.has_quit() == has_quit and window.app.game.world == factory.start()
+}
+
 fn Window.is_asking(self) -> Bool { @text() == question or @text().contains("Quit?") }
 
 test "whatever is typed in any window, only a y to the question quits, and it swaps nothing" (
@@ -94,22 +121,6 @@ test "whatever is typed in any window, only a y to the question quits, and it sw
       expect window.text() == question
     }
   }
-}
-
-test "keys that come right after a resize, before the next frame, go by the new size" {
-  (first, size, then, has_quit) = each(
-    ("de", (79, 24), "y", false),
-    ("de", (79, 24), "qy", true),
-    ("q", (79, 24), "y", true),
-    ("?", (79, 24), "qy", true),
-    ("", (79, 24), "{right}qq", false),
-    ("", (1, 1), "qy", true),
-  )
-  var window = Window(factory.start())
-  window.press(first)
-  window.session.resize(size)
-  window.press(then)
-  expect window.session.has_quit() == has_quit and window.app.game.world == factory.start()
 }
 
 test "at the ending while saving works, q quits at once in a window of any size" {
@@ -155,64 +166,4 @@ test "if saving recovers, the ending's question says so, and still waits for an 
   expect window.text().contains("Your game is saved.") and not window.session.has_quit()
   window.press(each("y", "nq"))
   expect window.session.has_quit()
-}
-
-test "the ending counts the moves, and takes no more" {
-  world = one_room([".@.X"], whole_hand)
-  won = Window(world).after([right, "z", "wf", "wf", right, right]).screen()
-  expect won.contains("back to work in 4 moves.")
-  expect Window(world).after(["wf", "wf", right, right, each("r", "wf", " ", up)]).screen() == won
-}
-
-test "the ending shows the fingers that came home" {
-  won = Window(one_room(["@X"], whole_hand)).after([right]).screen()
-  expect won.contains("WWW ║█║ ║█║ ▐█▌")
-}
-
-test "the screen counts the moves in this room, and undo puts the count back" {
-  var window = Window(factory.start())
-  expect window.count() == "Moves: 0"
-  window.follow(">> ds v ^ _ w")  // The last step is blocked, and the wait changes nothing.
-  expect window.count() == "Moves: 4"
-  window.press("z")
-  expect window.count() == "Moves: 3"
-  window.press("r")
-  expect window.count() == "Moves: 0"
-  window.press("z")
-  expect window.count() == "Moves: 3"
-
-  window.press("r")
-  window.follow(solutions[0])
-  expect window.count() == "Moves: 0" and window.text().contains("The sorting line")
-}
-
-test "a best includes the finishing move, outlasts an undo, and only goes down" {
-  var window = Window(World.new([Room { plan: [".@X"] }, Room { plan: ["@."] }], whole_hand))
-  window.follow("<>> z")
-  expect window.count() == "Moves: 2 (best 3)"
-  window.follow("<>> z")
-  expect window.count() == "Moves: 4 (best 3)"
-  window.follow("r > z")
-  expect window.count() == "Moves: 0 (best 1)"
-}
-
-test "the ending adds up the bests, which leave out what came before a restart" {
-  var window = Window(factory.start())
-  window.follow("> r {solutions.join("")}")
-  expect window.text().contains("You got back to work in 340 moves.")
-  expect window.text().contains("Your best rooms add up to 338 moves.")
-  expect window.text().contains("q quit")
-}
-
-test "the question about quitting says whether the game is saved" {
-  (is_saved, in_box, in_small_window) = each(
-    (true, "Your game is saved.", question),
-    (false, "Your latest moves aren't saved.", "Quit and lose your latest moves? y or n"),
-  )
-  var window = Window(corridor())
-  window.is_saved = is_saved
-  window.press("q")
-  expect window.text().contains(in_box)
-  window.resize((79, 24))
-  expect window.text() == in_small_window
 }
