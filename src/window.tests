@@ -35,13 +35,6 @@ pub fn Window.press(edit self, keys: Str) {
 // Types a part of the walkthrough, in its own symbols.
 pub fn Window.follow(edit self, solution: Str) { @press(keys_for(solution)) }
 
-// This window once each of these has been pressed, for a test that only looks once.
-pub fn Window.after(take self, presses: [Str]) -> Window {
-  var window = self
-  for keys in presses { window.press(keys) }
-  window
-}
-
 pub fn Window.resize(edit self, size: (Int, Int)) {
   @session.resize(size)
   @redraw()
@@ -49,6 +42,13 @@ pub fn Window.resize(edit self, size: (Int, Int)) {
 
 // The screen, line by line.
 pub fn Window.screen(self) -> Text { @frame.text() }
+
+// What the screen would be after each of these had been pressed in turn.
+pub fn Window.screen_after(self, presses: [Str]) -> Text {
+  var window = copy self
+  for keys in presses { window.press(keys) }
+  window.screen()
+}
 
 // The screen's words, so that it doesn't matter where a line wraps.
 pub fn Window.text(self) -> Text { on_one_line(@screen()) }

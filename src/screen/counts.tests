@@ -36,9 +36,9 @@ test "a best includes the finishing move, outlasts an undo, and only goes down" 
 
 test "the ending counts the moves, and takes no more" {
   world = one_room([".@.X"], whole_hand)
-  won = Window(world).after([right, "z", "wf", "wf", right, right]).screen()
+  won = Window(world).screen_after([right, "z", "wf", "wf", right, right])
   expect won.contains("back to work in 4 moves.")
-  expect Window(world).after(["wf", "wf", right, right, each("r", "wf", " ", up)]).screen() == won
+  expect Window(world).screen_after(["wf", "wf", right, right, each("r", "wf", " ", up)]) == won
 }
 
 test "the ending adds up the bests, which leave out what came before a restart" {

@@ -8,9 +8,9 @@ import /src/window { Window, corridor }
 
 test "z or Backspace undoes a move, and r restarts the room" {
   start = Window(corridor()).screen()
-  expect Window(corridor()).after([right, each("z", "\x7f")]).screen() == start
-  expect Window(corridor()).after([right, "fa", right, "r"]).screen() == start
-  expect Window(corridor()).after(["z"]).screen().contains("nothing to undo")
+  expect Window(corridor()).screen_after([right, each("z", "\x7f")]) == start
+  expect Window(corridor()).screen_after([right, "fa", right, "r"]) == start
+  expect Window(corridor()).screen_after(["z"]).contains("nothing to undo")
 }
 
 test "the list shows the rooms, a digit goes back to one, and z takes that back" {
@@ -48,10 +48,9 @@ test "the list takes no other key, and Esc or m closes it, in play and at the en
 }
 
 test "m drops a half-chosen swap, and does nothing while another dialog is open" {
-  expect Window(corridor()).after(["dmm"]).screen() == Window(corridor()).screen()
+  expect Window(corridor()).screen_after(["dmm"]) == Window(corridor()).screen()
   dialog = each("?", "q", "da")
-  expect Window(corridor()).after([dialog, "m"]).screen()
-    == Window(corridor()).after([dialog]).screen()
+  expect Window(corridor()).screen_after([dialog, "m"]) == Window(corridor()).screen_after([dialog])
   expect Window(corridor()).screen().contains("m rooms")
 }
 

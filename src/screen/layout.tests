@@ -51,17 +51,17 @@ test "after each key of the walkthrough, the board and the panel show the world 
 }
 
 test "the ending shows the fingers that came home" {
-  won = Window(one_room(["@X"], whole_hand)).after([right]).screen()
+  won = Window(one_room(["@X"], whole_hand)).screen_after([right])
   expect won.contains("WWW ║█║ ║█║ ▐█▌")
 }
 
 test "the help shows every caption, and holds the game until it's closed" {
-  help = Window(corridor()).after(["?"]).screen()
+  help = Window(corridor()).screen_after(["?"])
   for entry in legend.entries {
     expect help.contains(entry.name) and help.contains(entry.caption)
   }
 
-  expect Window(corridor()).after(["?", right, each("?", escape)]).screen()
+  expect Window(corridor()).screen_after(["?", right, each("?", escape)])
     == Window(corridor()).screen()
 }
 
@@ -69,7 +69,7 @@ test "the play screen lists [ and ], and the help explains them and still fits" 
   screen = Window(corridor()).screen()
   expect screen.contains("w a s d e f  pick two to swap   [ ] turn fingers")
 
-  help = Window(corridor()).after(["?"]).screen()
+  help = Window(corridor()).screen_after(["?"])
   expect help.contains("] moves every side finger one place clockwise, [ the other way")
   for line in words.rules.lines() { expect help.contains(line) }
   expect help.contains("How a hand gets about") and help.contains("close")

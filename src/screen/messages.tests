@@ -10,31 +10,31 @@ import /src/world { World }
 
 test "each room's story and hint fit on the screen" {
   world = arriving_in(each(0..factory.start().rooms.size))
-  expect Window(world).text().contains(world.room().story)
-  expect Window(world).after(["h"]).text().contains(world.room().hint)
+  var window = Window(world)
+  expect window.text().contains(world.room().story)
+  window.press("h")
+  expect window.text().contains(world.room().hint)
 }
 
 test "the hand is told what it's standing on, and isn't called stuck while it can move" {
   (symbol, name) = each(("m", "magnetic"), ("s", "springy"), ("t", "stiff"))
   world = one_room(["@{symbol}::"], Hand { east: :stiff })
-  expect Window(world).after([right]).screen().contains("A {name} finger lies here.")
-  expect not Window(world).after([right, right]).screen().contains("No finger can move you")
-  expect Window(world).after([right, right, right]).screen().contains("No finger can move you")
+  expect Window(world).screen_after([right]).contains("A {name} finger lies here.")
+  expect not Window(world).screen_after([right, right]).contains("No finger can move you")
+  expect Window(world).screen_after([right, right, right]).contains("No finger can move you")
 }
 
 test "a hand that's riding or stuck is told what to press" {
   world = one_room(["@>>:"], Hand { east: :stiff })
-  expect Window(world).after([right]).screen().contains("Press Space to ride")
+  expect Window(world).screen_after([right]).contains("Press Space to ride")
   expect Window(world)
-    .after([right, " "])
-    .screen()
+    .screen_after([right, " "])
     .contains("No finger can move you from here. Space waits")
 }
 
 test "an exit says how many fingers are missing" {
   expect Window(corridor())
-    .after([right, right, right])
-    .screen()
+    .screen_after([right, right, right])
     .contains("takes 5 fingers, and you have 1")
 }
 

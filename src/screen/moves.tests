@@ -12,8 +12,8 @@ import /src/world { World }
 const pushed_back = "The machines pushed you straight back."
 
 test "a blocked move says why" {
-  expect Window(corridor()).after([up]).screen().contains("no finger in the north socket")
-  expect Window(corridor()).after(["d", down]).screen().contains("no finger in the south socket")
+  expect Window(corridor()).screen_after([up]).contains("no finger in the north socket")
+  expect Window(corridor()).screen_after(["d", down]).contains("no finger in the south socket")
 }
 
 test "each reason for a blocked move has its own explanation" {
@@ -24,13 +24,9 @@ test "each reason for a blocked move has its own explanation" {
     ("@A", "That door is shut."),
     ("@#", "Something is in the way."),
   )
-  expect Window(one_room([plan], Hand { east: :stiff }))
-    .after([right])
-    .screen()
-    .contains(explanation)
+  expect Window(one_room([plan], Hand { east: :stiff })).screen_after([right]).contains(explanation)
   expect Window(one_room(["@OM"], Hand { east: :springy }))
-    .after([right])
-    .screen()
+    .screen_after([right])
     .contains("no clear ground")
 }
 

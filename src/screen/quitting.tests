@@ -10,11 +10,13 @@ const question = "Quit? Your game is saved. y or n"
 
 test "q asks before it quits" {
   (keys, has_quit) = each(("q", false), ("qq", false), ("qny", false), ("qy", true))
-  expect Window(corridor()).after([keys]).session.has_quit() == has_quit
+  var window = Window(corridor())
+  window.press(keys)
+  expect window.session.has_quit() == has_quit
 }
 
 test "n or Esc goes back to the game from the question about quitting" {
-  expect Window(corridor()).after(["q", each("n", escape)]).screen() == Window(corridor()).screen()
+  expect Window(corridor()).screen_after(["q", each("n", escape)]) == Window(corridor()).screen()
 }
 
 test "the question about quitting says whether the game is saved" {

@@ -6,34 +6,33 @@ import /src/walkthrough { arriving_in, keys_for }
 import /src/window { Window, corridor, muted, strong }
 
 test "two keys make a swap, and the moves follow it" {
-  expect Window(corridor()).after([right]).screen().contains("A magnetic finger lies here.")
+  expect Window(corridor()).screen_after([right]).contains("A magnetic finger lies here.")
   expect Window(corridor())
-    .after([right, "f"])
-    .screen()
+    .screen_after([right, "f"])
     .contains("Swap the floor (magnetic finger) with")
-  expect Window(corridor()).after([right, "f", "a"]).screen().contains("← crawl")
+  expect Window(corridor()).screen_after([right, "f", "a"]).contains("← crawl")
 }
 
 test "Esc or the same key lets go of a slot" {
-  expect Window(corridor()).after(["d", each(escape, "d")]).screen() == Window(corridor()).screen()
+  expect Window(corridor()).screen_after(["d", each(escape, "d")]) == Window(corridor()).screen()
 }
 
 test "a swap is refused on grating" {
-  expect Window(corridor()).after([right, right, "d"]).screen().contains("hold on")
+  expect Window(corridor()).screen_after([right, right, "d"]).contains("hold on")
 }
 
 test "a refused swap says why" {
-  expect Window(corridor()).after(["ws"]).screen().contains("would change nothing")
+  expect Window(corridor()).screen_after(["ws"]).contains("would change nothing")
   doorway = one_room(["@aA."], Hand { east: :stiff, thumb: :springy })
-  expect Window(doorway).after([right, right, "ef"]).screen().contains("would crush that finger")
+  expect Window(doorway).screen_after([right, right, "ef"]).contains("would crush that finger")
 }
 
 test "the warning takes a yes or a no, and no other key" {
-  warning = Window(corridor()).after(["da"]).screen()
+  warning = Window(corridor()).screen_after(["da"])
   expect warning.contains("unable to move")
-  expect Window(corridor()).after(["da", each(right, "w", "\r")]).screen() == warning
-  expect Window(corridor()).after(["da", each("n", escape)]).screen() == Window(corridor()).screen()
-  expect Window(corridor()).after(["day"]).screen().contains("← needs a magnet")
+  expect Window(corridor()).screen_after(["da", each(right, "w", "\r")]) == warning
+  expect Window(corridor()).screen_after(["da", each("n", escape)]) == Window(corridor()).screen()
+  expect Window(corridor()).screen_after(["day"]).contains("← needs a magnet")
 }
 
 test "the warning doesn't look ahead to a wait that would clear the way" {
