@@ -36,6 +36,20 @@ test "a [ turns the fingers a second after an Esc, or after another key" with sc
   })
 }
 
+test "after an Esc, only the first [ is dropped, and only within half a second" with scenarios {
+  (keys, gap, outcome, count) = each<(List<Str>, Duration, Str, Str)>(
+    (["["], 450ms, ">>", "Moves: 2"),
+    (["["], 700ms, ">> dw", "Moves: 3"),
+    (["[", "["], 100ms, ">> dw", "Moves: 3"),
+    (["]"], 100ms, ">> ds", "Moves: 3"),
+  )
+  on_machine(() => {
+    player = start()
+    type_slowly(player, [">> \x1b"] + keys, gap)
+    expect shows(player, 0, outcome) and screen(player).contains(count)
+  })
+}
+
 test "a key that comes apart after its [ doesn't choose a room" with scenarios {
   on_machine(() => {
     player = start()

@@ -46,6 +46,19 @@ test "the game can be won from the keyboard" {
   expect last_screen().contains("just in time for the morning shift")
 }
 
+test "a large window has the game in its middle, and Not saved in its corner" {
+  run_as_written()
+  (Terminal.columns, Terminal.rows) = (120, 40)
+  Env.arguments = ["--save", "nowhere/game"]
+  Stdin.after(1s, "\x03")
+  _ = main()
+  screen = last_screen()
+  lines = screen.lines()
+  for (column, row, text) in [(20, 8, "╭"), (21, 29, "Moves: 0"), (111, 39, "Not saved")] {
+    expect lines[row].starts_with(" ".repeat(column) + text)
+  }
+}
+
 test "Ctrl-C isn't a success" {
   run_as_written()
   Stdin.after(1s, "\x03")

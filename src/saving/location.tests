@@ -1,7 +1,7 @@
 // Where the save is, and links to it.
 import file_details
 import io
-import server/scenarios { main_host, remove_file, run_command, wait }
+import server/scenarios { becomes_true, main_host, remove_file, run_command, wait }
 import /src/disk { actions_in, make_folder, usual_save }
 import /src/player {
   finish, on_machine, press, says_not_saved, screen, shows, start, start_in_hall,
@@ -30,11 +30,13 @@ test "with no home, the game can be played but isn't saved" with scenarios {
   })
 }
 
+fn make_link(path: Path, target: Path) {
+  main_host().run_function(() => file_details.make_symlink(target, path))
+}
+
 fn leave_link(path: Path, target: Path) {
-  main_host().run_function(() => {
-    io.rename(path, target)
-    file_details.make_symlink(target, path)
-  })
+  main_host().run_function(() => io.rename(path, target))
+  make_link(path, target)
 }
 
 fn is_link(path: Path) -> Bool {
@@ -81,5 +83,37 @@ test "wherever the save is, a link to it or its folder works as the file itself 
     finish(player)
     expect not player.terminal_output().contains("Not saved")
     expect main_host().edit_disk(disk => disk.files.size) == 1
+  })
+}
+
+test "a new game is saved where a link to nothing leads" with scenarios {
+  on_machine(() => {
+    make_folder("sync")
+    make_link("link", "sync/game")
+    first = start("--save link")
+    press(first, ">", "Moves: 1")
+    finish(first)
+    expect not first.terminal_output().contains(each("Not saved", "hand:")) and is_link("link")
+    expect first.stderr() == ""
+
+    second = start("--save sync/game")
+    expect shows(second, 0, ">") and screen(second).contains("Moves: 1")
+  })
+}
+
+test "the folder that a link leads into isn't made, and the game is saved once it is"
+    with scenarios {
+  on_machine(() => {
+    make_link("link", "gone/game")
+    first = start("--save link")
+    press(first, ">", "Moves: 1")
+    wait(1s)
+    expect screen(first).contains("Moves: 1") and says_not_saved(first)
+    expect not main_host().run_function(() => io.exists("gone"))
+
+    make_folder("gone")
+    expect becomes_true(1s, () => not says_not_saved(first))
+    finish(first)
+    expect screen(start("--save gone/game")).contains("Moves: 1")
   })
 }

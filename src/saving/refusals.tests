@@ -1,6 +1,8 @@
-// The files that the program won't start on.
+// The files and the options that the program won't start on.
+import io
 import server/scenarios {
-  CommandResult, read_file, read_file_bytes, run_command, start_command, wait, write_file,
+  CommandResult, main_host, read_file, read_file_bytes, run_command, start_command, wait,
+  write_file,
 }
 import /src/player { finish, kill, on_machine, press, screen, shows, start }
 
@@ -44,5 +46,17 @@ test "of copies that start at once with no save, just one plays" with scenarios 
     wait(2s)
     expect players.count(player => player.exit_code() == 1) == 2
     expect players.count(player => screen(player).contains("Moves: 0")) == 1
+  })
+}
+
+test "--help and an unknown option need no terminal, and make no save" with scenarios {
+  on_machine(() => {
+    help = run_command("--help")
+    expect help.exit_code == 0 and help.stdout.contains("usage: hand [options]")
+    expect help.stdout.contains("--save FILE")
+    expect run_command("--fast")
+      == CommandResult { exit_code: 2, stderr: "hand: unknown option --fast (see --help)\n" }
+    expect main_host().edit_disk(disk => disk.files.size) == 0
+    expect not main_host().run_function(() => io.exists("/home/kim/.local"))
   })
 }

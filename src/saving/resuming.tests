@@ -1,8 +1,9 @@
 // What a later start gets back of a game.
-import server/scenarios { wait, write_file }
+import server/scenarios { start_command, wait, write_file }
+import /src/disk { bytes_of }
 import /src/player { finish, on_machine, press, screen, shows, start }
 import /src/save_format
-import /src/walkthrough { solutions }
+import /src/walkthrough { keys_for, solutions }
 
 test "a game resumes with its history, and without a half-made swap or a warning" with scenarios {
   on_machine(() => {
@@ -54,6 +55,41 @@ test "a ] drops a half-chosen swap, and is saved with the rest of the play" with
     expect shows(second, 0, ">> ds v") and screen(second).contains("Moves: 4")
     press(second, "zz", "Moves: 2")
     expect shows(second, 0, ">>")
+  })
+}
+
+test "a save of turns, an undo and a restart has just these bytes, and resumes" with scenarios {
+  saved = save_format.recorded(
+    "00000000000000240059d8fb85"
+      + "c14bddc06f72c14bddc06f72c1fe58c08d5ac1fe58c0865cc1fe58c0865cc07f0fc070ef"
+  )
+  on_machine(() => {
+    finish(start("--save game"), ">> ][[ z r qy")
+    expect bytes_of("game") == saved and saved.size == 80
+
+    player = start("--save game")
+    press(player, "z", "Moves: 4")
+    expect shows(player, 0, ">>")
+    press(player, "z", "Moves: 3")
+    expect shows(player, 0, ">> ds")
+  })
+}
+
+test "a game that resumes in a small window waits for a larger one" with scenarios {
+  on_machine(() => {
+    finish(start(), ">> qy")
+    player = start_command("", has_terminal: true)
+    player.resize(60, 20)
+    press(player, "", "Enlarge the window")
+    for keys in [">", "z", "z"] {
+      player.type_text(keys_for(keys))
+      wait(1s)
+    }
+
+    expect not player.terminal_output().contains("Moves")
+    player.resize(80, 24)
+    press(player, "", "Moves: 2")
+    expect shows(player, 0, ">>")
   })
 }
 

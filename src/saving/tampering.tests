@@ -35,6 +35,19 @@ test "an idle game writes nothing, until its save is removed" with scenarios {
   })
 }
 
+test "the usual save's folder is made again too, with no key" with scenarios {
+  on_machine(() => {
+    first = start()
+    press(first, ">", "Moves: 1")
+    wait(1s)
+    remove_folder("/home/kim/.local/state/hand")
+    wait(2s)
+    kill(first)
+    second = start()
+    expect shows(second, 0, ">") and screen(second).contains("Moves: 1")
+  })
+}
+
 test "a save that's replaced or cut is noticed with no key, and left alone" with scenarios {
   on_machine(() => {
     finish(start("--save other"), "ds qy")
