@@ -34,11 +34,11 @@ fn save_file_for(options: Options) -> SaveFile? {
 }
 
 // Runs the view until it ends, and offers each change to be saved.
-fn play(take game: Game, changed: tasks.Notify) -> ui.Ending {
+fn play(take game: Game) -> ui.Ending {
   var app = App.resume(game)
-  ending = ui.run(
+  ui.run(
     edit app,
-    ui.Options { uses_mouse: false, uses_alt: false, redraw_on: changed },
+    ui.Options { uses_mouse: false, uses_alt: false, redraw_on: autosave.changed },
     (edit draft, edit provider) => with ui.View = edit provider {
       is_saved = Autosave.is_saved(Clock.monotonic())
       view.show(edit draft, is_saved)
@@ -48,13 +48,10 @@ fn play(take game: Game, changed: tasks.Notify) -> ui.Ending {
       if is_saved and Autosave.is_due() { _ = ui.every("saving", autosave.glance) }
     },
   )
-
-  Autosave.stop()
-  ending
 }
 
 // The game's last frame may say that it's saved, so this takes its place if the last save lags.
-fn warn_once_unsaved() {
+fn show_if_last_save_lags() {
   while tasks.sleep(autosave.glance) is :woke {
     if Autosave.is_saved(Clock.monotonic()) { continue }
 
@@ -68,24 +65,10 @@ fn warn_once_unsaved() {
 }
 
 fn play_and_save(game: Game, edit file: SaveFile?) -> ui.Ending {
-  changed = tasks.Notify.new()
   is_saved = file is some(found) and found.is_held()
-  with Autosave = Progress.new(game.journal, is_saved, changed) {
-    edit found = file else return play(game, changed)
-    (_, ending, _) = tasks.all(
-      () => {
-        autosave.run(edit found, changed)
-        autosave.finish(edit found, changed)
-      },
-      () => {
-        ending = play(game, changed)
-        autosave.until_end(changed, warn_once_unsaved)
-        ending
-      },
-      () => autosave.give_up_after_signal(changed),
-    )
-
-    ending
+  with Autosave = Progress.new(game.journal, is_saved) {
+    edit found = file else return play(game)
+    autosave.save_beside(edit found, () => play(game), show_if_last_save_lags)
   }
 }
 
