@@ -65,7 +65,7 @@ fn show_if_last_save_lags() {
 }
 
 fn play_and_save(game: Game, edit file: SaveFile?) -> ui.Ending {
-  is_saved = file is some(found) and found.is_held()
+  is_saved = file is some(found) and found.is_writable()
   with Autosave = Progress.new(game.journal, is_saved) {
     edit found = file else return play(game)
     autosave.save_beside(edit found, () => play(game), show_if_last_save_lags)

@@ -21,11 +21,11 @@ pub type SaveFile {
   path: Path,
   // The folder to make if it's missing.
   folder: Path?,
-  // The open file, which holds the lock.
-  held: io.File? = none,
+  // The open file that has the lock.
+  locked: io.File? = none,
   // What this copy last resumed or saved. It's none after a change that failed, whose bytes may
   // read back and yet not be on the disk.
-  log: List<u8>? = none,
+  known_log: List<u8>? = none,
 }
 
 pub fn SaveFile.new(take path: Path, take folder: Path? = none) -> SaveFile {
@@ -33,7 +33,7 @@ pub fn SaveFile.new(take path: Path, take folder: Path? = none) -> SaveFile {
 }
 
 // Whether this copy has a save that it can write to.
-pub fn SaveFile.is_held(self) -> Bool { @held is not none }
+pub fn SaveFile.is_writable(self) -> Bool { @locked is not none }
 
 // The saved game, or a new one if there's no save.
 pub fn SaveFile.resume(edit self, take start: World) -> Game {
@@ -59,32 +59,32 @@ pub fn SaveFile.resume(edit self, take start: World) -> Game {
   lock(file)
   log = read_log(file)
   game = replay(file, log, start)
-  (@held, @log) = (file, log)
+  (@locked, @known_log) = (file, log)
   game
 }
 
-// Whether the save is still the file that this copy holds, with just what it last resumed or saved.
-// This reads all of it, since a file can change and keep its size and its time.
+// Whether the save is still the file that this copy locked, with just what it last resumed or
+// saved. This reads all of it, since a file can change and keep its size and its time.
 pub fn SaveFile.is_intact(self) -> Bool {
   claim never uses files except [files.read]
 
   {
     file = io.open(@path)
-    @holds(file) and read_log(file) == @log
+    @has_lock_on(file) and read_log(file) == @known_log
   } catch _ {
     false
   }
 }
 
-fn SaveFile.holds(self, file: io.File) -> Bool {
-  @held is some(held) and held.stat().is_same_file(file.stat())
+fn SaveFile.has_lock_on(self, file: io.File) -> Bool {
+  @locked is some(locked) and locked.stat().is_same_file(file.stat())
 }
 
 // The file may have been removed or replaced since the last save, so this looks at it afresh.
 pub fn SaveFile.save(edit self, actions: [Action]) {
   // A file is only changed if it has been read as a save, and the new log keeps all of that one.
-  claim before grow(_, saved, log) {
-    last read_log returned found and found == saved and log.starts_with(found)
+  claim before grow(_, old_log, new_log) {
+    last read_log returned found and found == old_log and new_log.starts_with(found)
   }
 
   claim never uses files except [
@@ -101,31 +101,40 @@ pub fn SaveFile.save(edit self, actions: [Action]) {
     grow returned _
       or (last read_log returned found
         and found == save_format.encode(actions)
-        and old @log == found)
+        and old @known_log == found)
   }
 
   @make_if_missing()
   file = io.open_to_write(@path, create: false)
-  is_held = @holds(file)
-  if not is_held { lock(file) }
+  needs_lock = not @has_lock_on(file)
+  if needs_lock { lock(file) }
 
-  (log, saved) = (save_format.encode(actions), read_log(file))
-  if not log.starts_with(saved) { fail refused(file, :another_game) }
-  if saved != log or @log != log {
-    @log = none
-    grow(file, saved, log) catch e {
-      // A sync that was canceled keeps its file locked, and would shut out the next try.
-      if not is_held { @held = file }
-      fail e
-    }
+  new_log = save_format.encode(actions)
+  old_log = read_earlier_log(file, new_log)
+  failure = @try_to_update(file, old_log, new_log)
 
-    @log = log
-  }
+  // The lock is kept whether or not that worked. A sync that was canceled keeps its file locked,
+  // and would shut out the next try.
+  if needs_lock { @locked = file }
+  if failure is some(e) { fail e }
 
-  if not is_held { @held = file }
+  // The file may have been moved away during the syncs.
+  if not @has_lock_on(io.open(@path)) { fail io.error(@path, :changed) }
+}
 
-  // It may also have been moved away during the syncs.
-  if not @holds(io.open(@path)) { fail io.error(@path, :changed) }
+// Gives the file the new log, unless that's known to be on the disk already.
+fn SaveFile.try_to_update(
+  edit self,
+  file: io.File,
+  old_log: [u8],
+  take new_log: List<u8>,
+) -> io.Error? {
+  if old_log == new_log and @known_log == new_log { return none }
+
+  @known_log = none
+  grow(file, old_log, new_log) catch e { return e }
+  @known_log = new_log
+  none
 }
 
 fn SaveFile.make_if_missing(self) {
@@ -162,18 +171,25 @@ fn read_log(file: io.File) -> List<u8> {
   save_format.log_in(contents) catch fault { fail refused(file, fault) }
 }
 
-// Wherever this is cut short, the file holds either the saved log or the new one.
-fn grow(file: io.File, saved: [u8], log: [u8]) {
-  (growing, whole) = (head(saved, is_growing: true), head(log, is_growing: false))
-  file.write_at(0, growing)
-  file.resize(head_size + saved.size)  // An earlier try may have left something.
-  sync_and_check(file, growing + saved)
+// The file's log, if it's an earlier save of the game that has this one.
+fn read_earlier_log(file: io.File, new_log: [u8]) -> List<u8> {
+  old_log = read_log(file)
+  if not new_log.starts_with(old_log) { fail refused(file, :another_game) }
+  old_log
+}
 
-  file.write_at(head_size + saved.size, log[saved.size..])
-  sync_and_check(file, growing + log)
+// Wherever this is cut short, the file holds either the old log or the new one.
+fn grow(file: io.File, old_log: [u8], new_log: [u8]) {
+  (growing, whole) = (head(old_log, is_growing: true), head(new_log, is_growing: false))
+  file.write_at(0, growing)
+  file.resize(head_size + old_log.size)  // An earlier try may have left something.
+  sync_and_check(file, growing + old_log)
+
+  file.write_at(head_size + old_log.size, new_log[old_log.size..])
+  sync_and_check(file, growing + new_log)
 
   file.write_at(0, whole)
-  sync_and_check(file, whole + log)
+  sync_and_check(file, whole + new_log)
 }
 
 // A sync can take seconds, and something else may be copied over the file meanwhile.

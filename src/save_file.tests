@@ -33,7 +33,7 @@ test "only the folder that's given is made" {
 
   var file = SaveFile.new("state/hand/save", folder: "state/hand")
   _ = file.resume(factory.start())
-  expect file.is_held() and Fs.files.has("state/hand/save")
+  expect file.is_writable() and Fs.files.has("state/hand/save")
 }
 
 test "a file that's refused is left alone" {
