@@ -3,13 +3,12 @@ import extra/term_ui as ui
 import extra/tui { Key, Style }
 import ./app { App }
 import ./board
+import ./dialogs
 import ./ending
 import ./game { Game }
 import ./grid { Direction }
 import ./hand_panel
 import ./late_keys
-import ./legend
-import ./room_list
 import ./words
 import ./world { World }
 
@@ -78,14 +77,7 @@ fn not_saved_label() {
 // The game is paused, and all that the player can do is quit.
 fn small_screen(edit app: App, is_saved: Bool) {
   if app.dialog == :quit {
-    ui.text(
-      if is_saved {
-        "Quit? Your game is saved. y or n"
-      } else {
-        "Quit and lose your latest moves? y or n"
-      }
-    )
-    quit_keys(edit app)
+    dialogs.short_quit_question(edit app, is_saved)
     return
   }
 
@@ -119,10 +111,7 @@ fn play_screen(edit app: App, is_saved: Bool) {
   })
 
   play_keys(edit app)
-  if app.game.risky_swap is not none { warning_dialog(edit app) }
-  if app.dialog == :help { help_dialog(edit app) }
-  if app.dialog == :quit { quit_dialog(edit app, is_saved) }
-  if app.dialog == :rooms { room_list.show(edit app) }
+  dialogs.show(edit app, is_saved, screen_width)
 }
 
 fn ending_screen(edit app: App, is_saved: Bool) {
@@ -132,8 +121,7 @@ fn ending_screen(edit app: App, is_saved: Bool) {
     if is_saved { ui.quit() } else { app.open(:quit) }
   }
 
-  if app.dialog == :quit { quit_dialog(edit app, is_saved) }
-  if app.dialog == :rooms { room_list.show(edit app) }
+  dialogs.show(edit app, is_saved, screen_width)
 }
 
 // Some terminals send Ctrl-H for this key.
@@ -189,36 +177,4 @@ fn count(game: Game) -> Text {
   moves = "Moves: {game.visit.moves}"
   best = game.records.best(game.world.spot.room) else return moves
   "{moves} (best {best})"
-}
-
-fn warning_dialog(edit app: App) {
-  ui.dialog("warning", "Careful!", gap: 1, () => {
-    ui.text("This swap would leave the hand unable to move.")
-    if ui.is_pressed(:char('y'), help: "swap anyway") { app.confirm_swap() }
-    if ui.is_pressed(:char('n'), help: "leave it") or ui.is_pressed(:escape) { app.cancel() }
-    ui.key_help()
-  })
-}
-
-fn help_dialog(edit app: App) {
-  ui.dialog("help", "How a hand gets about", width: :fixed(screen_width), gap: 1, () => {
-    ui.text(words.rules)
-    ui.canvas(height: :fixed(legend.height), (edit frame) => legend.draw(edit frame))
-    if ui.is_pressed(:escape, help: "close") or ui.is_pressed(:char('?')) { app.cancel() }
-    ui.key_help()
-  })
-}
-
-// The q key is right beside the sockets' keys, so it's easy to hit by mistake.
-fn quit_dialog(edit app: App, is_saved: Bool) {
-  ui.dialog("quit", "Quit?", gap: 1, () => {
-    ui.text(if is_saved { "Your game is saved." } else { "Your latest moves aren't saved." })
-    quit_keys(edit app)
-    ui.key_help()
-  })
-}
-
-fn quit_keys(edit app: App) {
-  if ui.is_pressed(:char('y'), help: "quit") { ui.quit() }
-  if ui.is_pressed(:char('n'), help: "play on") or ui.is_pressed(:escape) { app.cancel() }
 }
