@@ -3,6 +3,7 @@
 import extra/term_ui as ui
 import extra/tui { Style }
 import ./app { App }
+import ./game { Game }
 import ./legend
 import ./records { Record }
 import ./room { Room }
@@ -13,6 +14,10 @@ const name_width = 20
 
 // Shows whichever one is open.
 pub fn show(edit app: App, is_saved: Bool, screen_width: Size) {
+  // A swap is never made at the ending, or by the y that quits.
+  claim if (old app).game.world.is_home { Game.confirm_swap never called }
+  claim ui.quit never called or Game.confirm_swap never called
+
   if app.game.risky_swap is not none { warning(edit app) }
   if app.dialog == :help { help(edit app, screen_width) }
   if app.dialog == :quit { quit_question(edit app, is_saved) }

@@ -1,4 +1,4 @@
-// Keys that differ from one terminal to another.
+// Backspace, which differs from one terminal to another. The other keys are tested in screen/.
 import server/scenarios
 import /test/tty { right }
 import ./factory

@@ -1,13 +1,13 @@
-// What the screen shows, and what each key does.
+// Lays out the screen, and chooses which keys it takes.
 import extra/term_ui as ui
-import extra/tui { Key, Style }
+import extra/tui { Style }
 import ./app { App }
 import ./board
 import ./dialogs
 import ./ending
 import ./game { Game }
-import ./grid { Direction }
 import ./hand_panel
+import ./keys
 import ./late_keys
 import ./words
 import ./world { World }
@@ -19,13 +19,6 @@ const top_height = board.height + 2
 
 const muted = Style { dim: true }
 const strong = Style { bold: true }
-
-table arrow_key(direction: Direction) -> Key {
-  :north => :up
-  :west  => :left
-  :east  => :right
-  :south => :down
-}
 
 // This runs again after every key, so the state changes only inside a handler. `is_saved` is
 // false while saving fails or lags.
@@ -50,14 +43,7 @@ pub fn show(edit app: App, is_saved: Bool) {
       small_screen(edit app, is_saved)
     } else {
       margin = (Size((columns - screen_width) / 2), Size((rows - screen_height) / 2))
-      ui.column(height: :fill, padding: margin, () => {
-        if app.game.world.is_home {
-          ending_screen(edit app, is_saved)
-        } else {
-          play_screen(edit app, is_saved)
-        }
-      })
-
+      ui.column(height: :fill, padding: margin, () => full_screen(edit app, is_saved))
       if not is_saved { ui.overlay(:bottom_right, not_saved_label) }
     }
   })
@@ -86,12 +72,23 @@ fn small_screen(edit app: App, is_saved: Bool) {
       + "Enlarge the window, or press q to quit."
   )
   if not is_saved { not_saved_label() }
-  if ui.is_pressed(:char('q')) {
-    if app.game.world.is_home and is_saved { ui.quit() } else { app.open(:quit) }
-  }
+  keys.handle_quit(edit app, is_saved)
 }
 
-fn play_screen(edit app: App, is_saved: Bool) {
+fn full_screen(edit app: App, is_saved: Bool) {
+  keys.handle_quit(edit app, is_saved)
+  if app.game.world.is_home {
+    ending.show(app.game)
+    keys.handle_going_back(edit app)
+  } else {
+    play_screen(app)
+    keys.handle_play(edit app)
+  }
+
+  dialogs.show(edit app, is_saved, screen_width)
+}
+
+fn play_screen(app: App) {
   ui.row(height: :fixed(top_height), () => {
     room_panel(app.game.world)
     ui.panel("Hand", width: :fill, () => {
@@ -109,51 +106,6 @@ fn play_screen(edit app: App, is_saved: Bool) {
     )
     ui.label("z undo   r restart the room   m rooms   h hint   ? help   q quit", style: muted)
   })
-
-  play_keys(edit app)
-  dialogs.show(edit app, is_saved, screen_width)
-}
-
-fn ending_screen(edit app: App, is_saved: Bool) {
-  ending.show(app.game)
-  going_back_keys(edit app)
-  if ui.is_pressed(:char('q')) {
-    if is_saved { ui.quit() } else { app.open(:quit) }
-  }
-
-  dialogs.show(edit app, is_saved, screen_width)
-}
-
-// Some terminals send Ctrl-H for this key.
-fn is_backspace_pressed() -> Bool {
-  ui.is_pressed(:backspace) or ui.is_pressed(:char('h'), mods: :ctrl)
-}
-
-fn going_back_keys(edit app: App) {
-  if ui.is_pressed(:char('z')) or is_backspace_pressed() { app.undo() }
-  if ui.is_pressed(:char('m')) { app.open(:rooms) }
-}
-
-fn play_keys(edit app: App) {
-  claim if app.dialog == :quit { old app.dialog == :quit or App.open(dialog: :quit) called }
-
-  for direction in Direction.all {
-    if ui.is_pressed(arrow_key(direction)) { app.step(direction) }
-  }
-
-  for label in hand_panel.labels {
-    if ui.is_pressed(:char(label.key)) { app.pick(label.slot) }
-  }
-
-  if ui.is_pressed(:char(']')) { app.rotate(:clockwise) }
-  if ui.is_pressed(:char('[')) { app.rotate(:counterclockwise) }
-  if ui.is_pressed(:char(' ')) { app.wait() }
-  going_back_keys(edit app)
-  if ui.is_pressed(:char('r')) { app.restart_room() }
-  if ui.is_pressed(:char('h')) { app.give_hint() }
-  if ui.is_pressed(:char('?')) { app.open(:help) }
-  if ui.is_pressed(:char('q')) { app.open(:quit) }
-  if ui.is_pressed(:escape) { app.cancel() }
 }
 
 fn room_panel(world: World) {
