@@ -1,35 +1,15 @@
 // A game in progress. It stands between the player and the world, keeps the past for undo, and
 // holds back a swap that would strand the hand until the player has agreed to it.
-import bytes { Bytes }
 import ./fingers { are_same_fingers }
 import ./grid { Direction }
 import ./hand { Move }
 import ./history { History }
 import ./records { Records, keeps_achievements }
 import ./visit { Visit }
-import ./world { Rotation, Slot, Swap, World }
+import ./world { Swap, World }
 
 // Something that the player did, and that changed the game. A swap has had any yes that it needed.
-pub type Action =
-  | step(Direction)
-  | wait
-  | swap(SlotPair)
-  | rotate(Rotation)
-  | undo
-  | restart
-  | choose(Size)
-
-pub Action is Bytes { is_saved = true }
-
-// An exchange, as saves have always held it.
-pub data SlotPair { first: Slot, second: Slot }
-
-fn action_for(swap: Swap) -> Action {
-  match swap {
-    :exchange(first, second) => :swap(SlotPair { first, second })
-    :rotate(rotation) => :rotate(rotation)
-  }
-}
+pub type Action = step(Direction) | wait | swap(Swap) | undo | restart | choose(Size)
 
 // All that an undo puts back.
 pub data Snapshot { world: World, visit: Visit }
@@ -181,8 +161,7 @@ fn Game.repeat(edit self, action: Action) {
   match action {
     :step(direction) => _ = @step(direction)
     :wait => @wait()
-    :swap(pair) => @repeat_swap(:exchange(pair.first, pair.second))
-    :rotate(rotation) => @repeat_swap(:rotate(rotation))
+    :swap(swap) => @repeat_swap(swap)
     :undo => _ = @undo()
     :restart => @restart_room()
     :choose(room) => _ = @choose_room(room)
@@ -191,7 +170,7 @@ fn Game.repeat(edit self, action: Action) {
 
 // A swap in the journal has had any yes that it needed.
 fn Game.repeat_swap(edit self, swap: Swap) {
-  claim is_journaled(old self, self, action_for(swap)) and @risky_swap is none
+  claim is_journaled(old self, self, :swap(swap)) and @risky_swap is none
 
   @swap(swap) catch _ { return }
   @confirm_swap()
@@ -263,7 +242,7 @@ pub fn Game.wait(edit self) {
 
 // Makes the swap at once if it's safe, and otherwise leaves it in `risky_swap`.
 pub fn Game.swap(edit self, swap: Swap) {
-  claim is_journaled(old self, self, action_for(swap))
+  claim is_journaled(old self, self, :swap(swap))
 
   // A swap that goes through by itself leaves the hand a way to go.
   claim identical(@world, old @world) or @world.can_move()
@@ -290,20 +269,20 @@ pub fn Game.swap(edit self, swap: Swap) {
   @risky_swap = none
   var after = copy @world
   after.swap(swap)
-  if after.can_move() { @make_move(action_for(swap), after) } else { @risky_swap = swap }
+  if after.can_move() { @make_move(:swap(swap), after) } else { @risky_swap = swap }
 }
 
 pub fn Game.confirm_swap(edit self) {
   // A yes makes the swap that was warned about, once, and does nothing if there's no warning.
   claim if old @risky_swap is some(held) { identical(@world, (old @world).after_swap(held)) }
   claim if old @risky_swap is none { identical(@world, old @world) }
-  claim if old @risky_swap is some(held) { is_journaled(old self, self, action_for(held)) }
+  claim if old @risky_swap is some(held) { is_journaled(old self, self, :swap(held)) }
   claim @risky_swap is none
 
   swap = @risky_swap else return
   var after = copy @world
   after.swap(swap) catch _ { panic("the world hasn't changed since this swap was tried") }
-  @make_move(action_for(swap), after)
+  @make_move(:swap(swap), after)
 }
 
 pub fn Game.cancel_swap(edit self) {

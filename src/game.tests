@@ -99,9 +99,9 @@ test "any other action does just what it would have done with no warning open" {
     Action.step(:east),
     :step(:north),
     :wait,
-    :swap(SlotPair { first: from_east, second: :socket(:west) }),
-    :swap(SlotPair { first: :floor, second: :floor }),
-    :rotate(:clockwise),
+    :swap(:exchange(from_east, :socket(:west))),
+    :swap(:exchange(:floor, :floor)),
+    :swap(:rotate(:clockwise)),
     :undo,
     :restart,
     :choose(0),

@@ -3,7 +3,7 @@ import random
 import ./app { App }
 import ./commands { Command, chosen_room, obey }
 import ./factory
-import ./game { Action, Game, SlotPair }
+import ./game { Action, Game }
 import ./grid { Direction }
 import ./hand { Hand, Socket }
 import ./helpers { crowded_factory, whole_hand }
@@ -152,7 +152,7 @@ test "a journal is refused if one of its actions would change nothing" {
   idle = each(
     Action.step(:north),
     :wait,
-    :swap(SlotPair { first: :floor, second: :floor }),
+    :swap(:exchange(:floor, :floor)),
     :undo,
     :restart,
     :choose(0),
@@ -165,5 +165,5 @@ test "a journal is refused if one of its actions would change nothing" {
 
 test "a journal is refused if one of its rotations would be" {
   bare = World.new([Room { plan: ["@"] }], Hand {})
-  expect Game.replay(bare, [:rotate(each(Rotation.all))]) is none
+  expect Game.replay(bare, [:swap(:rotate(each(Rotation.all)))]) is none
 }

@@ -3,9 +3,11 @@
 // The head gives the log's size and a checksum. A journal only grows, so a later log begins with
 // the earlier one, and a save is brought up to date in place. While that's under way the head is
 // marked as growing, and whatever follows the log is ignored.
-import bytes
+import bytes { Bytes }
 import crc
 import ./game { Action }
+import ./grid { Direction }
+import ./world { Rotation, Slot }
 
 // A save is replayed, so change this number if an old journal would now play differently, as it may
 // if a room or a rule changes. A new kind of action needs no new number.
@@ -20,16 +22,59 @@ pub table Fault | message: LogLine {
   another_game  | "it now holds another game"
 }
 
+// An action as a save holds it. The first saves were written when the only swap was an exchange, so
+// that's `swap` here, and a rotation has a case of its own. The bytes come from these names, and
+// have to stay as they are, since an old save is only carried on if the new log begins with it.
+type SavedAction =
+  | step(Direction)
+  | wait
+  | swap(SlotPair)
+  | rotate(Rotation)
+  | undo
+  | restart
+  | choose(Size)
+
+data SlotPair { first: Slot, second: Slot }
+
+SavedAction is Bytes { is_saved = true }
+
+fn as_saved(action: Action) -> SavedAction {
+  claim as_played(result) == action
+
+  match action {
+    :step(direction) => :step(direction)
+    :wait => :wait
+    :swap(:exchange(first, second)) => :swap(SlotPair { first, second })
+    :swap(:rotate(rotation)) => :rotate(rotation)
+    :undo => :undo
+    :restart => :restart
+    :choose(room) => :choose(room)
+  }
+}
+
+fn as_played(saved: SavedAction) -> Action {
+  match saved {
+    :step(direction) => :step(direction)
+    :wait => :wait
+    :swap(pair) => :swap(:exchange(pair.first, pair.second))
+    :rotate(rotation) => :swap(:rotate(rotation))
+    :undo => :undo
+    :restart => :restart
+    :choose(room) => :choose(room)
+  }
+}
+
 pub fn encode(actions: [Action]) -> List<u8> {
   var log = List<u8>()
-  for action in actions { bytes.encode_to(action, edit log) }
+  for action in actions { bytes.encode_to(as_saved(action), edit log) }
   log
 }
 
 pub fn decode(log: [u8]) -> List<Action> {
   var actions = List<Action>(), at = 0
   while at < log.size {
-    actions.push(bytes.try_decode_at<Action>(log, edit at) else fail Fault.damaged)
+    saved = bytes.try_decode_at<SavedAction>(log, edit at) else fail Fault.damaged
+    actions.push(as_played(saved))
   }
 
   actions

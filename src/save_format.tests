@@ -1,10 +1,9 @@
 import codec
-import ./game { SlotPair }
 
 const sample: List<Action> = [
   :step(:east),
   :wait,
-  :swap(SlotPair { first: :socket(:east), second: :floor }),
+  :swap(:exchange(:socket(:east), :floor)),
   :undo,
   :restart,
   :choose(1),
