@@ -2,7 +2,7 @@
 import ./game { Game }
 import ./grid { Direction }
 import ./words
-import ./world { Rotation, Slot, World, stands_still }
+import ./world { Rotation, Slot, Swap, World, stands_still }
 
 pub type Dialog = help | quit | rooms
 
@@ -82,21 +82,12 @@ pub fn App.wait(edit self) {
 
 // The second slot that's picked is swapped with the first. Picking one twice lets it go.
 pub fn App.pick(edit self, slot: Slot) {
-  // Two picks make the swap if it's safe, and otherwise raise the warning.
-  claim if old @picked is some(first)
-      and (old @game).world.after_swap(:exchange(first, slot)) returns after {
-    if after.can_move() {
-      identical(@game.world, after)
-    } else {
-      @game.risky_swap == :exchange(first, slot) and identical(@game.world, (old @game).world)
-    }
+  // Two picks ask for a swap. The first changes nothing, and is kept wherever the hand can swap.
+  claim if old @picked is some(first) {
+    answers(:exchange(first, slot), old @game, @game)
+  } else {
+    is_untouched(old @game, @game) and if (old @game).world.is_steady() { @picked == slot }
   }
-
-  // A first pick is kept wherever the hand can swap. Neither it nor a refused swap changes
-  // anything.
-  claim if old @picked is none and (old @game).world.is_steady() { @picked == slot }
-  claim (old @picked is some(first) and (old @game).world.refusal(:exchange(first, slot)) is none)
-    or (identical(@game.world, (old @game).world) and @game.risky_swap is none)
 
   earlier = @picked
   @cancel()
@@ -105,28 +96,40 @@ pub fn App.pick(edit self, slot: Slot) {
   } else if earlier is none {
     @picked = slot
   } else if earlier is some(first) and first != slot {
-    @game.swap(:exchange(first, slot)) catch reason { @notice = words.refusal(reason) }
+    @notice = try_swap(edit @game, :exchange(first, slot))
   }
 }
 
 pub fn App.rotate(edit self, rotation: Rotation) {
-  // One key makes the swap if it's safe, and otherwise raises the warning.
-  spec was = (old @game).world
-  claim if was.after_swap(:rotate(rotation)) returns after {
-    if after.can_move() {
-      @game.risky_swap is none and identical(@game.world, after)
-    } else {
-      @game.risky_swap == :rotate(rotation) and identical(@game.world, was)
-    }
-  }
-
-  // A refused one changes nothing, and either way a half-chosen swap is dropped.
-  claim was.refusal(:rotate(rotation)) is none
-    or (identical(@game.world, was) and @game.risky_swap is none)
-  claim @picked is none
+  // One key asks for the swap, and whatever comes of it, a half-chosen one is dropped.
+  claim answers(:rotate(rotation), old @game, @game) and @picked is none
 
   @cancel()
-  @game.swap(:rotate(rotation)) catch reason { @notice = words.refusal(reason) }
+  @notice = try_swap(edit @game, :rotate(rotation))
+}
+
+// Returns what to tell the player, if the swap is refused.
+fn try_swap(edit game: Game, swap: Swap) -> Text? {
+  game.swap(swap) catch reason { return words.refusal(reason) }
+  none
+}
+
+// A swap that's refused changes nothing. Any other is made if it's safe, and otherwise raises the
+// warning.
+spec fn answers(swap: Swap, before: Game, after: Game) -> Bool {
+  (before.world.refusal(swap) is none or is_untouched(before, after))
+    and if before.world.after_swap(swap) returns swapped {
+      if swapped.can_move() {
+        after.risky_swap is none and identical(after.world, swapped)
+      } else {
+        after.risky_swap == swap and identical(after.world, before.world)
+      }
+    }
+}
+
+// Nothing has moved, and there's no warning.
+spec fn is_untouched(before: Game, after: Game) -> Bool {
+  identical(after.world, before.world) and after.risky_swap is none
 }
 
 pub fn App.confirm_swap(edit self) {

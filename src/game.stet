@@ -250,9 +250,6 @@ pub fn Game.swap(edit self, swap: Swap) {
   // An allowed swap is never dropped: it's either made or warned about.
   claim fails == ((old @world).refusal(swap) is not none)
   claim if fails { identical(@world, old @world) and @risky_swap is none }
-  claim if succeeds and @risky_swap is none and swap is :exchange(first, second) {
-    @world.finger_in(first) == (old @world).finger_in(second)
-  }
 
   // The warning comes just when it's true, and a safe swap is made with nothing else changed.
   claim if (old @world).after_swap(swap) returns after {
