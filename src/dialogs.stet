@@ -14,8 +14,8 @@ const name_width = 20
 
 // Shows whichever one is open.
 pub fn show(edit app: App, is_saved: Bool, screen_width: Size) {
-  // A swap is never made at the ending, or by the y that quits.
-  claim if (old app).game.world.is_home { Game.confirm_swap never called }
+  // A swap is never made without a warning open, or by the y that quits.
+  claim if (old app).game.risky_swap is none { Game.confirm_swap never called }
   claim ui.quit never called or Game.confirm_swap never called
 
   if app.game.risky_swap is not none { warning(edit app) }

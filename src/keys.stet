@@ -15,7 +15,7 @@ table arrow_key(direction: Direction) -> Key {
 // This is all that q does, on any screen. It's right beside the sockets' keys, and so easy to hit
 // by mistake, which is why it asks first unless the game is finished and saved.
 pub fn handle_quit(edit app: App, is_saved: Bool) {
-  claim if ui.quit called { app.game.world.is_home and is_saved }
+  claim if ui.quit called { app.game.world.is_home and app.game.risky_swap is none }
 
   if not ui.is_pressed(:char('q')) { return }
   if app.game.world.is_home and is_saved { ui.quit() } else { app.open(:quit) }
@@ -23,6 +23,8 @@ pub fn handle_quit(edit app: App, is_saved: Bool) {
 
 // These work at the ending, as well as in play.
 pub fn handle_going_back(edit app: App) {
+  claim if (old app).game.risky_swap is none { app.game.risky_swap is none }
+
   if ui.is_pressed(:char('z')) or is_backspace_pressed() { app.undo() }
   if ui.is_pressed(:char('m')) { app.open(:rooms) }
 }
