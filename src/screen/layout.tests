@@ -16,6 +16,23 @@ test "the first screen shows the room, the story and the moves" {
   expect screen.contains(each("The scrap bin", "You wake", "mag", "→ crawl", "↑ no finger"))
 }
 
+test "the example in README.md shows what it says" {
+  var window = Window(factory.start())
+  for (keys, text) in [
+    ("", "→ crawl"),
+    (">>", "Moves: 2"),
+    ("d", "Swap the east socket (stiff finger) with what?"),
+    ("s", "↓ crawl"),
+    ("", "→ no finger"),
+    ("v", "Moves: 4"),
+    ("q", "Quit?"),
+    ("", "Your game is saved."),
+  ] {
+    window.follow(keys)
+    expect window.screen().contains(text)
+  }
+}
+
 test "a screen of any size can be drawn" (columns: u8, rows: u8) {
   screen = Window(factory.start(), (Int(columns), Int(rows))).screen()
   expect screen.contains("The scrap bin") == (columns >= 80 and rows >= 24)
