@@ -19,8 +19,8 @@ A press of `[` or `]` counts as a swap in all of these notes.
    and so can any room that can be chosen.
 7. `q` alone never ends an unfinished game, or any game that's "Not saved", and a `y` that answers the
    question about quitting never makes a swap.
-8. A resumed game has just the position, counts, history, rooms and bests that were saved, and can be
-   played on and saved, even if its save is from before there were `[` and `]`. A file that isn't an
+8. A resumed game has just the position, counts, history, rooms and bests that were saved. So has one from
+   before there were `[` and `]`, which can be played on and saved like any other. A file that isn't an
    earlier save of this game is never changed, and no kill or power cut spoils a save.
 9. A best is a count with which the player really finished that room, and it never goes up. Undo takes
    away no best and no reached room.
@@ -33,7 +33,8 @@ A press of `[` or `]` counts as a swap in all of these notes.
 ### Moving
 - The hand never turns, and a finger in the thumb socket isn't a leg.
 - A blocked move isn't a step. Pulling a lever is one, and reverses every belt in that room.
-- Any finger gets the hand off steel or a ladder. A leap can't land on either, or on a sweeper.
+- A crawl or a climb goes one square, and a leap goes two. Any finger gets the hand off steel or a ladder.
+  A leap can't land on either, or on a sweeper.
 - The hand is "unable to move" if no crawl, climb or leap would end on another square just then. Pulling
   a lever or waiting doesn't count, even if a sweeper would shove the hand or clear its way. The palm
   frowns just when the panel offers none of those three moves.
@@ -49,8 +50,8 @@ A press of `[` or `]` counts as a swap in all of these notes.
 
 ### Machines
 - Only the hand's room moves.
-- A belt holds what it can't deliver. A sweeper that can't shove what's in its way, or reaches the
-  end of the floor or grating, spends that step turning around.
+- A belt carries its load one square, and holds what it can't deliver. A sweeper that can't shove what's
+  in its way, or reaches the end of the floor or grating, spends that step turning around.
 - Machines move a loose finger only onto floor, a switch, a belt or a tunnel that's free.
 
 ### Counting and going back

@@ -80,15 +80,16 @@ second behind. Quitting and Ctrl-C wait for the last save, however long it takes
   of a room or resuming, loses one, adds one or changes its kind.
 - **Moves.** The hand can crawl, climb, leap or pull just when its fitted fingers and the squares in
   front of it allow that. A blocked move changes nothing.
-- **Swaps.** One is allowed just when the hand stands where it can swap, something would change, and no
-  door would crush the finger. It moves the fingers that it should, and nothing else.
+- **Swaps.** One is allowed just when the hand is on floor, on a switch or in a doorway, something would
+  change, and no door would crush the finger. It exchanges what two places hold, or turns the four sides
+  by one socket, and moves nothing else.
 - **The warning.** An allowed swap is held back just when it would leave the hand unable to move, and only
   `y` then makes it.
 - **Machines.** A step or a wait gives the belts and each sweeper one turn, and they get no other. They
   never take a fitted finger, and they move the hand only onto clear ground.
 - **Exits.** An exit leads on just when the hand has enough fingers, and the arm takes it only with five.
-- **Counts.** A step, a wait or a swap that changes the factory counts as one move. A best is a count with
-  which its room was finished. It never goes up, and no best or reached room is taken away.
+- **Counts.** A step, a wait or a swap that changes the factory counts as one move. In play, a best is only
+  set by the move that finishes its room. No best ever goes up, and no best or reached room is taken away.
 - **Going back.** Undo takes back the last change. A restart goes back to when the room's count was last 0,
   and choosing a room goes back to when a step or a wait last brought the hand there.
 - **Saving.** Every change goes on the list of actions that's saved. Starting writes to no file that's

@@ -25,9 +25,10 @@ type Stage = playing | last_save | done
 
 // Runs `play`, and saves each journal that it offers. Then it saves once more, and runs
 // `during_last_save` meanwhile. There are three tasks, which end each other by moving the stage on:
-// - The screen's plays until the player quits or a signal cancels it, and that begins `last_save`.
-// - The disk's saves during play, and then makes the last save. After that all three are `done`.
-// - The third only acts on a signal, and makes them `done` if the last save takes too long.
+// - The disk's task saves until `last_save`, makes that save, and then moves on to `done`.
+// - The screen's task plays until the player quits or a signal cancels it, and then moves on to
+//   `last_save`. It's canceled again at `done`.
+// - The third task waits for `done`, and moves on to it by itself if a signal has waited too long.
 pub fn save_beside<R: Owned>(
   edit file: SaveFile,
   play: concurrent fn() -> R,

@@ -1,5 +1,5 @@
-// A slow model of the machines, written from NOTES.md. It reads a plan's symbols for itself, and
-// mustn't call the code that moves things, or one slip would change both.
+// A slow model of the machines, written from README.md and NOTES.md. It reads a plan's symbols for
+// itself, and mustn't call the code that moves things, or one slip would change both.
 import random
 import ./grid { Direction }
 import ./helpers { crowded_factory }
