@@ -24,6 +24,7 @@ pub fn handle_quit(edit app: App, is_saved: Bool) {
 // These work at the ending, as well as in play.
 pub fn handle_going_back(edit app: App) {
   claim if (old app).game.risky_swap is none { app.game.risky_swap is none }
+  claim if app.dialog == :quit { old app.dialog == :quit }
 
   if ui.is_pressed(:char('z')) or is_backspace_pressed() { app.undo() }
   if ui.is_pressed(:char('m')) { app.open(:rooms) }
@@ -35,7 +36,20 @@ fn is_backspace_pressed() -> Bool {
 }
 
 pub fn handle_play(edit app: App) {
+  // Only q brings up the question about quitting.
   claim if app.dialog == :quit { old app.dialog == :quit }
+
+  handle_moves(edit app)
+  handle_going_back(edit app)
+  if ui.is_pressed(:char('r')) { app.restart_room() }
+  if ui.is_pressed(:char('h')) { app.give_hint() }
+  if ui.is_pressed(:char('?')) { app.open(:help) }
+  if ui.is_pressed(:escape) { app.cancel() }
+}
+
+// Steps, swaps and waits.
+fn handle_moves(edit app: App) {
+  claim app.dialog is none or app.dialog == old app.dialog
 
   for direction in Direction.all {
     if ui.is_pressed(arrow_key(direction)) { app.step(direction) }
@@ -48,9 +62,4 @@ pub fn handle_play(edit app: App) {
   if ui.is_pressed(:char(']')) { app.rotate(:clockwise) }
   if ui.is_pressed(:char('[')) { app.rotate(:counterclockwise) }
   if ui.is_pressed(:char(' ')) { app.wait() }
-  handle_going_back(edit app)
-  if ui.is_pressed(:char('r')) { app.restart_room() }
-  if ui.is_pressed(:char('h')) { app.give_hint() }
-  if ui.is_pressed(:char('?')) { app.open(:help) }
-  if ui.is_pressed(:escape) { app.cancel() }
 }

@@ -76,6 +76,8 @@ fn small_screen(edit app: App, is_saved: Bool) {
 }
 
 fn full_screen(edit app: App, is_saved: Bool) {
+  claim ui.quit never called or Game.confirm_swap never called
+
   keys.handle_quit(edit app, is_saved)
   if app.game.world.is_home {
     ending.show(app.game)
