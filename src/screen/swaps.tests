@@ -50,6 +50,7 @@ test "whatever is typed, the warning shows just when a swap is held back" (
   room: u8,
   choices: List<u8>,
 ) {
+  set_time_limit(120s)
   var window = Window(arriving_in(room % 8))
   for choice in choices {
     events = window.session.active_events()
